@@ -1,0 +1,14 @@
+# Notes
+
+## Open questions about the spec
+- **May the last peer leave?** Its keys would have no owner, so its leave is refused and it stays a member.
+- **Does "reliably delivered" mean in order?** We don't assume so. Each message has to arrive exactly once, in any order.
+- **How does a newcomer find the ring?** Its user names a contact. The ring doesn't route that first message, so it's the one message that can be on its way to a peer that has been cleared to exit.
+
+## Rules that must always hold
+1. Every key has exactly one owner, or is in exactly one handover.
+2. Every request that was accepted is delivered once, to the peer that owns its key. During a handover it waits, and is delivered after the arc's data has arrived.
+3. Once a peer is cleared to exit, nothing is on its way to it, and the ring never sends it anything again.
+4. No two members have the same identifier. A newcomer is refused as a duplicate only if a member has its identifier.
+5. Every join and every leave gets an answer, even if all the peers leave at once.
+6. When no message is on its way, each peer's neighbors are the next identifiers on either side, and it owns the keys after its predecessor's identifier, up to its own.
