@@ -1,9 +1,11 @@
 // A ring of peers that each own an arc of keys.
 //
-// A Peer does no input or output. Its user passes it requests, and acts on the events that it gives
-// back.
+// A Peer does no input or output. Its user passes it requests and the messages that arrive for it,
+// and acts on the events that it gives back. Each message has to arrive once, in any order.
 
 pub module
+
+part parts/messages, parts/routing, parts/turns, parts/handover
 
 import ./arc as arcs
 
@@ -14,25 +16,129 @@ pub type Arc = arcs.Arc
 pub data Node { id: Key, address: Text }
 
 // Something that a peer's user has to do or know.
-pub type Event<Request: Owned> =
+pub type Event<Request: Owned, Cargo: Owned> =
+  | send(Text, Message<Request, Cargo>)  // Carry this message to the peer at this address.
   | deliver(Key, Request)  // Serve this request, whose key this peer owns.
+  | released(Arc, Node)  // This arc is going to that peer. Pass its data to `hand_over`.
+  | acquired(Arc, Node, Cargo)  // This peer now owns this arc, and that peer sent its data.
+  | joined  // This peer is now in the ring.
+  | join_refused(Refusal)  // This peer never got in, and nothing more will come for it.
 
-// One peer's state. A Request is what its user sends to a key's owner.
-pub type Peer<Request: Owned> { pub readonly me: Node, events: Deque<Event<Request>> = Deque() }
+pub type Refusal = duplicate_id | contact_not_in_ring
+
+// Where a request for some key goes from a peer.
+pub type Hop =
+  | here  // This peer owns the key.
+  | successor(Node)
+  | handover(Node)  // The key is on its way to that peer, where its requests wait for it.
+
+// Why a call was refused. A call that's refused changes nothing.
+pub type Problem = not_in_ring | nothing_released | unexpected_message
+
+Problem is Shown {
+  fn text(self) -> LogLine {
+    match self {
+      :not_in_ring => "the peer isn't in a ring"
+      :nothing_released => "the peer has no released arc to hand over"
+      :unexpected_message => "the peer wasn't expecting that message"
+    }
+  }
+}
+
+// One peer's state. A Request is what its user sends to a key's owner, and a Cargo is the data that
+// moves with an arc.
+pub type Peer<Request: Owned, Cargo: Owned> {
+  pub readonly me: Node,
+  phase: Phase,
+  // A link leads to the peer itself while there's nobody else at that end.
+  incoming: Link,
+  outgoing: Link,
+  old_route: OldRoute = OldRoute {},
+  // The number of stragglers that were sent after the arc that's being given away.
+  forwarded: Int = 0,
+  turns: Deque<Turn> = Deque(),
+  // The errands that got here ahead of their arc.
+  waiting: List<Errand<Request>> = [],
+  events: Deque<Event<Request, Cargo>> = Deque(),
+}
 
 // Starts a new ring, in which this peer owns every key.
-pub fn Peer.start(take me: Node) -> Peer<Request> { Peer { me } }
+pub fn Peer.start(take me: Node) -> Peer<Request, Cargo> {
+  Peer { me, phase: :idle, incoming: Link { node: me }, outgoing: Link { node: me } }
+}
+
+// Makes a peer that asks to join the ring of the peer at the address `contact`. The answer is the
+// event `joined` or `join_refused`.
+pub fn Peer.join(take me: Node, contact: Str) -> Peer<Request, Cargo> {
+  var peer = Peer<Request, Cargo>.start(me)
+  peer.phase = :knocking
+  peer.send(contact, :knock)
+  peer
+}
 
 // Sends a request toward its key's owner, which gets it in a `deliver` event.
-pub fn Peer.submit(edit self, key: Key, take request: Request) {
-  @events.push_back(:deliver(key, request))
+pub fn Peer.submit(edit self, key: Key, take request: Request) fails Problem {
+  if not @is_in_ring() { fail :not_in_ring }
+  @dispatch(:request(key, request))
+}
+
+// Sends the data of the arc that this peer released to its new owner. The arc's requests wait until
+// then, so you can take your time.
+pub fn Peer.hand_over(edit self, take cargo: Cargo) fails Problem {
+  :packing(transfer) = copy @phase else fail :nothing_released
+  @send(transfer.taker.address, :handover(transfer.predecessor, transfer.through, cargo))
+  @phase = :forwarding(transfer)
+}
+
+// Takes in a message from another peer. It fails if the message doesn't fit the peer's state, which
+// never happens while each message is delivered once, to the peer that it was sent to.
+pub fn Peer.receive(edit self, take message: Message<Request, Cargo>) fails Problem {
+  if not @expects(message) { fail :unexpected_message }
+
+  Message { from, body } = take message
+  match take body {
+    :knock => @answer_knock(from)
+    :refuse(reason) => {
+      @phase = :gone
+      @events.push_back(:join_refused(reason))
+    }
+    :route(errand) => {
+      @count_arrival(from)
+      @dispatch(errand)
+    }
+    :straggler(errand) => @accept_straggler(errand)
+    :handover(predecessor, through, cargo) => @acquire(from, predecessor, through, cargo)
+    :relink => @relink(from)
+    :close(total) => @old_route.total = total
+  }
+
+  @advance()
 }
 
 // Removes and returns the oldest event. Act on them in order, until there are none, after each call
 // that changes the peer. You can make more such calls while you do.
-pub fn Peer.next_event(edit self) -> Event<Request>? { @events.pop_front() }
+pub fn Peer.next_event(edit self) -> Event<Request, Cargo>? { @events.pop_front() }
 
-// Returns the keys that this peer owns.
-pub fn Peer.arc(self) -> Arc { Arc { after: @me.id, through: @me.id } }
+// Returns where `submit` would send a request for this key, or none if the peer isn't in the ring.
+pub fn Peer.next_hop(self, key: Key) -> Hop? {
+  if @is_in_ring() { @hop(key) } else { none }
+}
 
-pub fn Peer.owns(self, key: Key) -> Bool { @arc().has(key) }
+// Whether the peer has joined, and so can take requests.
+pub fn Peer.is_in_ring(self) -> Bool { @phase is not (:knocking | :gone) }
+
+// Returns the keys that this peer owns, if it has any.
+pub fn Peer.arc(self) -> Arc? {
+  if @is_in_ring() { Arc { after: @incoming.node.id, through: @me.id } } else { none }
+}
+
+pub fn Peer.owns(self, key: Key) -> Bool { @arc() is some(arc) and arc.has(key) }
+
+// Returns the peer whose arc ends where this one's starts. A peer that's alone is its own neighbor.
+pub fn Peer.predecessor(self) -> Node? {
+  if @arc() is none { none } else { @incoming.node }
+}
+
+pub fn Peer.successor(self) -> Node? {
+  if @is_in_ring() { @outgoing.node } else { none }
+}

@@ -1,11 +1,108 @@
+type TestPeer = Peer<Text, Text>
+type TestEvent = Event<Text, Text>
+type TestMessage = Message<Text, Text>
+
 fn node(id: Key) -> Node { Node { id, address: "peer-{id}" } }
 
+fn events_of(edit peer: TestPeer) -> List<TestEvent> {
+  var events = List<TestEvent>()
+  while peer.next_event() is some(event) { events.push(event) }
+  events
+}
+
+// Returns the peer's next event, which has to be a message for this other peer.
+fn sent(edit peer: TestPeer, to: Key) -> TestMessage {
+  some(:send(address, message)) = peer.next_event() else panic("the next event isn't a send")
+  expect address == node(to).address
+  message
+}
+
+fn pass(edit from: TestPeer, edit to: TestPeer) { to.receive(sent(edit from, to.me.id)) }
+
+// Returns a lone peer 50 that has just released (50, 20] to the newcomer 20, and that newcomer.
+fn join_under_way() -> (TestPeer, TestPeer) {
+  var giver = TestPeer.start(node(50)), taker = TestPeer.join(node(20), "peer-50")
+  pass(edit taker, edit giver)
+  expect events_of(edit giver) == [:released(Arc { after: 50, through: 20 }, node(20))]
+  (giver, taker)
+}
+
+// Returns the peers 20 and 50, in a ring that has settled.
+fn ring_of_two() -> (TestPeer, TestPeer) {
+  var (high, low) = join_under_way()
+  high.hand_over("data")
+  pass(edit high, edit low)
+  expect low.next_event() == :acquired(Arc { after: 50, through: 20 }, node(50), "data")
+  expect low.next_event() == :joined
+  pass(edit low, edit high)
+  pass(edit high, edit low)
+  expect low.next_event() is none and high.next_event() is none
+  (low, high)
+}
+
 test "the first peer owns every key, and serves its own requests in order" (id: Key, key: Key) {
-  var peer = Peer<Text>.start(node(id))
-  expect peer.owns(key)
+  var peer = TestPeer.start(node(id))
+  expect peer.owns(key) and peer.next_hop(key) == :here
   peer.submit(key, "first")
   peer.submit(id, "second")
-  expect peer.next_event() == :deliver(key, "first")
-  expect peer.next_event() == :deliver(id, "second")
-  expect peer.next_event() is none
+  expect events_of(edit peer) == [:deliver(key, "first"), :deliver(id, "second")]
+}
+
+test "a join splits an arc, and links the two peers both ways" {
+  (low, high) = ring_of_two()
+  expect low.arc() == Arc { after: 50, through: 20 }
+  expect high.arc() == Arc { after: 20, through: 50 }
+  expect low.predecessor() == node(50) and low.successor() == node(50)
+  expect high.predecessor() == node(20) and high.successor() == node(20)
+  expect low.next_hop(20) == :here and low.next_hop(21) == :successor(node(50))
+}
+
+test "a request waits while its key is being handed over" {
+  var (giver, taker) = join_under_way()
+  expect not giver.owns(7) and not taker.owns(7)
+  expect giver.next_hop(7) == :handover(node(20)) and giver.next_hop(30) == :here
+
+  giver.submit(7, "early")
+  pass(edit giver, edit taker)
+  expect taker.next_event() is none
+
+  giver.hand_over("data")
+  pass(edit giver, edit taker)
+  expect events_of(edit taker)
+    is [:acquired(_, _, "data"), :joined, :send(_, _), :deliver(7, "early")]
+}
+
+test "a newcomer with a member's identifier is refused" {
+  var (low, high) = ring_of_two()
+  var twin = TestPeer.join(Node { id: 50, address: "peer-99" }, "peer-20")
+  pass(edit twin, edit low)
+  pass(edit low, edit high)
+  twin.receive(sent(edit high, 99))
+  expect events_of(edit twin) == [:join_refused(:duplicate_id)]
+  expect not twin.is_in_ring() and high.arc() == Arc { after: 20, through: 50 }
+}
+
+test "a newcomer that names itself as its contact is refused" {
+  var peer = TestPeer.join(node(1), "peer-1")
+  for _ in 0..2 { peer.receive(sent(edit peer, 1)) }
+  expect events_of(edit peer) == [:join_refused(:contact_not_in_ring)]
+}
+
+test "a newcomer takes no requests" {
+  var peer = TestPeer.join(node(1), "peer-2")
+  expect peer.submit(1, "early") fails :not_in_ring
+  expect peer.next_hop(1) is none and peer.arc() is none
+  expect peer.predecessor() is none and peer.successor() is none
+}
+
+test "an arc is handed over once, and acquired once" {
+  var (giver, taker) = join_under_way()
+  giver.hand_over("data")
+  expect giver.hand_over("more") fails :nothing_released
+
+  handover = sent(edit giver, 20)
+  taker.receive(handover)
+  before = taker
+  expect taker.receive(handover) fails :unexpected_message
+  expect taker == before
 }

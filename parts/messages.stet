@@ -1,0 +1,32 @@
+// What peers say to each other, and when they may say it.
+
+part of ring
+
+// A message from one peer to another. Its user only has to carry it.
+pub type Message<Request: Owned, Cargo: Owned> { from: Node, body: Body<Request, Cargo> }
+
+type Body<Request: Owned, Cargo: Owned> =
+  | knock  // A newcomer asks its contact to let it in.
+  | refuse(Refusal)  // The newcomer can't come in.
+  | route(Errand<Request>)  // An errand goes one step clockwise.
+  | straggler(Errand<Request>)  // An errand follows an arc from its giver to its taker.
+  | handover(Node, Key, Cargo)  // The arc after this peer and through this key is now yours.
+  | relink  // I'm your successor now.
+  | close(Int)  // I sent this many messages on the old route, and will send no more.
+
+fn Peer.send(edit self, address: Str, take body: Body<Request, Cargo>) {
+  @events.push_back(:send(address, Message { from: @me, body }))
+}
+
+// Whether the protocol could have sent this message to a peer in this state.
+fn Peer.expects(self, message: Message<Request, Cargo>) -> Bool {
+  match message.body {
+    :knock => true
+    :refuse(_) => @phase is :knocking
+    :route(_) => @has_link_from(message.from)
+    :straggler(_) => @awaits_arc() or @phase is :settling
+    :handover(predecessor, through, _) => @can_acquire(predecessor, through)
+    :relink => @is_in_ring()
+    :close(total) => @can_close_old_route(total)
+  }
+}
