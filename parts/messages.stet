@@ -3,7 +3,10 @@
 part of ring
 
 // A message from one peer to another. Its user only has to carry it.
-pub type Message<Request: Owned, Cargo: Owned> { from: Node, body: Body<Request, Cargo> }
+pub type Message<Request: Owned, Cargo: Owned> {
+  pub readonly from: Node,
+  body: Body<Request, Cargo>,
+}
 
 type Body<Request: Owned, Cargo: Owned> =
   | knock  // A newcomer asks its contact to let it in.

@@ -1,0 +1,55 @@
+// Long random runs of rings that keep changing.
+
+import random
+import ring { Key }
+import ./network { Network, position }
+
+const top = u64.max_value()
+
+// There are few identifiers, so that newcomers often clash. Some are next to each other, and some
+// are at the ends of the key space.
+const ids: List<Key> = [0, 1, 2, 40, 41, 90, 1 << 63, top - 1, top]
+const watched: List<Key> = [0, 1, 2, 3, 40, 41, 60, 90, 1 << 63, top - 2, top - 1, top]
+
+fn any_of(keys: [Key], edit rng: random.Rng) -> Key { keys[rng.below(keys.size)] }
+
+// Makes a random move, and returns false if there was none to make. Recent moves are the likeliest,
+// so that some messages are left far behind.
+fn step(edit network: Network, edit rng: random.Rng) -> Bool {
+  moves = network.moves()
+  if moves.is_empty() { return false }
+  _ = network.make(moves[max(rng.below(moves.size), rng.below(moves.size))])
+  network.check()
+  true
+}
+
+fn add_work(edit network: Network, edit rng: random.Rng) {
+  members = network.members()
+  at = position(members[rng.below(members.size)].address)
+  match rng.below(8) {
+    0 => network.join(any_of(ids, edit rng), contact: at)
+    1 => network.join(any_of(ids, edit rng), contact: rng.below(network.hosts.size))
+    else => network.plan_request(at, any_of(watched, edit rng))
+  }
+}
+
+test "the rules hold through random joins and requests" (seed: u64) {
+  var rng = random.new(seed)
+  var network = Network.new([any_of(ids, edit rng)], watched)
+  pace = 2 + rng.below(8)
+  for _ in 0..500 {
+    if rng.below(pace) == 0 or not step(edit network, edit rng) { add_work(edit network, edit rng) }
+  }
+
+  while step(edit network, edit rng) {}
+  network.check_at_rest()
+}
+
+test "of many newcomers at once, one gets in for each identifier" (seed: u64) {
+  var rng = random.new(seed), network = Network.new([40], watched)
+  for id in ids + ids { network.join(id, contact: 0) }
+  while step(edit network, edit rng) {}
+  network.check_at_rest()
+  expect network.members().map(member => member.id) == ids
+  expect network.hosts.count(host => host.status is :refused(:duplicate_id)) == ids.size + 1
+}

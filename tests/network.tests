@@ -1,0 +1,232 @@
+// A simulated network of the package's users, which checks the rules in NOTES.md from the outside.
+// Any message, and any of a user's actions, may be the next to happen.
+//
+// Each watched key has one record, which the users keep and move as the events tell them to. A
+// request is a numbered ticket, and serving it writes its number in the key's record.
+
+import ring { Arc, Key, Message, Node, Peer, Refusal }
+
+type Ticket = Int
+
+pub data Record { key: Key, served: List<Ticket> = [] }
+
+pub type Action = pack | submit(Key, Ticket)
+pub type Status = joining | member | refused(Refusal)
+
+pub data Envelope {
+  to: Size,
+  message: Message<Ticket, List<Record>>,
+  is_knock: Bool = false,
+  // The keys whose records are inside.
+  keys: List<Key> = [],
+}
+
+// A peer and its user. Its address is its position in the network.
+pub data Host {
+  peer: Peer<Ticket, List<Record>>,
+  status: Status,
+  records: List<Record> = [],
+  // The records of a released arc, until they're handed over.
+  parcel: List<Record> = [],
+  to_do: List<Action> = [],
+}
+
+pub data Network {
+  watched: List<Key>,
+  hosts: List<Host>,
+  wire: List<Envelope> = [],
+  accepted: List<(Key, Ticket)> = [],
+  tickets_issued: Int = 0,
+}
+
+// Both kinds name things by their positions: an envelope, or a host and one of its actions.
+pub type Move = carry(Size) | act(Size, Size)
+
+// Makes a ring that has settled, with a host for each identifier.
+pub fn Network.new(ids: [Key], watched: [Key]) -> Network {
+  founder = Host {
+    peer: Peer.start(Node { id: ids[0], address: "0" }),
+    status: :member,
+    records: watched.map(key => Record { key }),
+  }
+
+  var network = Network { watched, hosts: [founder] }
+  for id in ids[1..] {
+    network.join(id, contact: 0)
+    network.settle()
+  }
+
+  network
+}
+
+pub fn Network.join(edit self, id: Key, contact: Size) {
+  var peer = Peer<Ticket, List<Record>>.join(Node { id, address: "{@hosts.size}" }, "{contact}")
+  some(:send(address, message)) = peer.next_event() else panic("a newcomer has to knock")
+  @wire.push(Envelope { to: position(address), message, is_knock: true })
+  @hosts.push(Host { peer, status: :joining })
+}
+
+// The host will submit a request at some time while it's in the ring.
+pub fn Network.plan_request(edit self, at: Size, key: Key) {
+  @hosts[at].to_do.push(:submit(key, @tickets_issued))
+  @tickets_issued += 1
+}
+
+// Returns all that could happen next.
+pub fn Network.moves(self) -> List<Move> {
+  var moves = List<Move>.filled_by(@wire.size, i => :carry(i))
+  for at, host in @hosts {
+    if host.status is :member {
+      for i in 0..host.to_do.size { moves.push(:act(at, i)) }
+    }
+  }
+
+  moves
+}
+
+// Makes a move, and returns the position of the host that it changed.
+pub fn Network.make(edit self, move: Move) -> Size {
+  match move {
+    :carry(i) => {
+      envelope = @wire.remove(i)
+      @hosts[envelope.to].peer.receive(envelope.message)
+      @handle_events(envelope.to, cause: envelope.message.from)
+      envelope.to
+    }
+    :act(at, i) => {
+      @act(at, @hosts[at].to_do.remove(i))
+      at
+    }
+  }
+}
+
+// Lets everything that's under way finish, oldest first.
+pub fn Network.settle(edit self) {
+  while @moves().first() is some(move) {
+    _ = @make(move)
+    @check()
+  }
+
+  @check_at_rest()
+}
+
+fn Network.act(edit self, at: Size, action: Action) {
+  edit host = @hosts[at]
+  match action {
+    :pack => {
+      keys = host.parcel.map(record => record.key)
+      host.peer.hand_over(replace(edit host.parcel, []))
+      some(:send(address, message)) = host.peer.next_event() else panic("no handover was sent")
+      @wire.push(Envelope { to: position(address), message, keys })
+    }
+    :submit(key, ticket) => {
+      host.peer.submit(key, ticket)
+      @accepted.push((key, ticket))
+    }
+  }
+
+  @handle_events(at, cause: copy host.peer.me)
+}
+
+// `cause` is the peer whose message or action led to the events.
+fn Network.handle_events(edit self, at: Size, cause: Node) {
+  edit host = @hosts[at]
+  while host.peer.next_event() is some(event) {
+    match take event {
+      :send(address, message) => {
+        expect position(address) != at or host.status is :joining
+        @wire.push(Envelope { to: position(address), message })
+      }
+      :deliver(key, ticket) => {
+        edit record = host.records.first_where(record => record.key == key) else {
+          panic("a request was delivered to a host without its key's record")
+        }
+
+        record.served.push(ticket)
+      }
+      :released(arc, _) => {
+        expect not host.to_do.has(:pack)
+        host.parcel = host.records.filter(record => covers(arc, record.key))
+        host.records.retain(record => not covers(arc, record.key))
+        host.to_do.push(:pack)
+      }
+      :acquired(arc, giver, records) => {
+        expect giver == cause
+        expect records.map(record => record.key) == @watched.filter(key => covers(arc, key))
+        host.records.append(records)
+        host.records.sort_by(record => record.key)
+      }
+      :joined => {
+        expect host.status is :joining
+        host.status = :member
+      }
+      :join_refused(reason) => {
+        expect host.status is :joining
+        expect reason is :contact_not_in_ring or cause.id == host.peer.me.id
+        host.status = :refused(reason)
+      }
+    }
+  }
+
+  // The peer says the same as its events did.
+  expect host.peer.is_in_ring() == (host.status is :member)
+  for key in @watched {
+    has_record = host.records.any(record => record.key == key)
+    expect host.peer.owns(key) == has_record and (host.peer.next_hop(key) == :here) == has_record
+  }
+}
+
+// Checks the rules that hold at every moment.
+pub fn Network.check(self) {
+  for key in @watched {
+    owners = @hosts.count(host => host.peer.owns(key))
+    packing = @hosts.count(host => host.parcel.any(record => record.key == key))
+    expect owners + packing + @wire.count(envelope => envelope.keys.has(key)) == 1
+  }
+
+  expect @wire.all(
+    envelope => envelope.is_knock or @hosts[envelope.to].status is :joining | :member
+  )
+
+  members = @members()
+  for i in 1..members.size { expect members[i - 1].id != members[i].id }
+}
+
+// Checks the rules that hold when nothing more can happen.
+pub fn Network.check_at_rest(self) {
+  members = @members()
+  for i, member in members {
+    before = members[(i + members.size - 1) % members.size]
+    peer = @hosts[position(member.address)].peer
+    expect peer.predecessor() == before and peer.successor() == members[(i + 1) % members.size]
+    expect peer.arc() == Arc { after: before.id, through: member.id }
+  }
+
+  var served = List<(Key, Ticket)>()
+  for host in @hosts {
+    expect host.status is not :joining
+    for record in host.records {
+      for ticket in record.served { served.push((record.key, ticket)) }
+    }
+  }
+
+  expect served.sorted() == @accepted.sorted()
+}
+
+// Returns the ring's members in the order of their identifiers.
+pub fn Network.members(self) -> List<Node> {
+  var members = List<Node>()
+  for host in @hosts {
+    if host.status is :member { members.push(host.peer.me) }
+  }
+
+  members.sort_by(member => member.id)
+  members
+}
+
+pub fn position(address: Str) -> Size {
+  Size(address.to_int() else panic("no host has this address"))
+}
+
+// This measures distances, so that it shares nothing with Arc.has.
+fn covers(arc: Arc, key: Key) -> Bool { key -% arc.after -% 1 <= arc.through -% arc.after -% 1 }
