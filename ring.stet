@@ -23,6 +23,8 @@ pub type Event<Request: Owned, Cargo: Owned> =
   | acquired(Arc, Node, Cargo)  // This peer now owns this arc, and that peer sent its data.
   | joined  // This peer is now in the ring.
   | join_refused(Refusal)  // This peer never got in, and nothing more will come for it.
+  | cleared  // Nothing more can be routed to this peer. It may exit once its messages are sent.
+  | leave_refused  // This is the last peer, so there's nobody to take its keys.
 
 pub type Refusal = duplicate_id | contact_not_in_ring
 
@@ -57,6 +59,7 @@ pub type Peer<Request: Owned, Cargo: Owned> {
   // The number of stragglers that were sent after the arc that's being given away.
   forwarded: Int = 0,
   turns: Deque<Turn> = Deque(),
+  departure: Departure = :staying,
   // The errands that got here ahead of their arc.
   waiting: List<Errand<Request>> = [],
   events: Deque<Event<Request, Cargo>> = Deque(),
@@ -74,6 +77,16 @@ pub fn Peer.join(take me: Node, contact: Str) -> Peer<Request, Cargo> {
   peer.phase = :knocking
   peer.send(contact, :knock)
   peer
+}
+
+// Asks to leave the ring. The answer is the event `cleared` or `leave_refused`, and until then the
+// peer has to be run as usual. Asking again in the meantime does nothing.
+pub fn Peer.leave(edit self) fails Problem {
+  if not @is_in_ring() { fail :not_in_ring }
+  if @departure is not :staying { return }
+  @departure = :queued
+  @turns.push_back(:leave)
+  @advance()
 }
 
 // Sends a request toward its key's owner, which gets it in a `deliver` event.
@@ -107,6 +120,11 @@ pub fn Peer.receive(edit self, take message: Message<Request, Cargo>) fails Prob
       @dispatch(errand)
     }
     :straggler(errand) => @accept_straggler(errand)
+    :reserve => {
+      @count_arrival(from)
+      @consider_leaver()
+    }
+    :grant => @resume_leave(:granted)
     :handover(predecessor, through, cargo) => @acquire(from, predecessor, through, cargo)
     :relink => @relink(from)
     :close(total) => @old_route.total = total
@@ -124,12 +142,13 @@ pub fn Peer.next_hop(self, key: Key) -> Hop? {
   if @is_in_ring() { @hop(key) } else { none }
 }
 
-// Whether the peer has joined, and so can take requests.
+// Whether the peer has joined and hasn't been cleared to exit, and so can take requests.
 pub fn Peer.is_in_ring(self) -> Bool { @phase is not (:knocking | :gone) }
 
 // Returns the keys that this peer owns, if it has any.
 pub fn Peer.arc(self) -> Arc? {
-  if @is_in_ring() { Arc { after: @incoming.node.id, through: @me.id } } else { none }
+  if not @is_in_ring() or @has_released_all() { return none }
+  Arc { after: @incoming.node.id, through: @me.id }
 }
 
 pub fn Peer.owns(self, key: Key) -> Bool { @arc() is some(arc) and arc.has(key) }

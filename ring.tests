@@ -106,3 +106,70 @@ test "an arc is handed over once, and acquired once" {
   expect taker.receive(handover) fails :unexpected_message
   expect taker == before
 }
+
+test "a leaver isn't cleared while a request is on its way to it" {
+  var (low, high) = ring_of_two()
+  high.submit(7, "slow")
+  slow = sent(edit high, 20)
+
+  low.leave()
+  pass(edit low, edit high)
+  pass(edit high, edit low)
+  expect events_of(edit low) == [:released(Arc { after: 50, through: 20 }, node(50))]
+  expect low.arc() is none and low.next_hop(7) == :handover(node(50))
+
+  low.hand_over("data")
+  pass(edit low, edit high)
+  expect high.next_event() == :acquired(Arc { after: 50, through: 20 }, node(20), "data")
+
+  // The end of the old route overtakes the request.
+  pass(edit high, edit low)
+  expect low.next_event() is none and low.is_in_ring()
+
+  low.receive(slow)
+  for _ in 0..2 { pass(edit low, edit high) }
+  expect events_of(edit low) == [:cleared]
+  expect events_of(edit high) == [:deliver(7, "slow")]
+  expect high.arc() == Arc { after: 50, through: 50 } and high.successor() == node(50)
+  expect low.submit(7, "late") fails :not_in_ring
+  expect low.leave() fails :not_in_ring
+}
+
+test "a leaver's request for some other key may arrive after its arc" {
+  var (low, high) = ring_of_two()
+  low.submit(30, "slow")
+  slow = sent(edit low, 50)
+
+  low.leave()
+  pass(edit low, edit high)
+  pass(edit high, edit low)
+  expect events_of(edit low) is [:released(_, _)]
+  low.hand_over("data")
+  pass(edit low, edit high)
+
+  high.receive(slow)
+  expect events_of(edit high) is [:acquired(_, _, _), :send(_, _), :deliver(30, "slow")]
+}
+
+test "the last peer stays, and can leave once it has company" {
+  var peer = TestPeer.start(node(50)), newcomer = TestPeer.join(node(20), "peer-50")
+  peer.leave()
+  expect events_of(edit peer) == [:leave_refused] and peer.owns(7)
+
+  pass(edit newcomer, edit peer)
+  peer.leave()
+  expect events_of(edit peer) is [:released(_, _)]
+  peer.hand_over("data")
+  pass(edit peer, edit newcomer)
+  expect newcomer.next_event() is some(:acquired(_, _, _)) and newcomer.next_event() == :joined
+  pass(edit newcomer, edit peer)
+  expect events_of(edit peer) is [_, :send("peer-20", Message { body: :reserve, .. })]
+}
+
+test "asking to leave twice is the same as asking once" {
+  var (low, _) = ring_of_two()
+  low.leave()
+  before = low
+  low.leave()
+  expect low == before
+}

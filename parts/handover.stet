@@ -1,10 +1,11 @@
-// Moves an arc from a giver to a taker. In a join, the newcomer takes from its successor.
+// Moves an arc from a giver to a taker. In a join, the newcomer takes from its successor. In a
+// leave, the successor takes from the leaver. Both then go the same way:
 //
 // 1. The giver releases the arc, and from then on forwards the arc's errands to the taker.
 // 2. It sends the `handover`, and the taker then owns the arc.
 // 3. The taker has the peer before the arc `relink` to it.
 // 4. That peer closes its route to the giver.
-// 5. Once that has drained, the giver closes its route to the taker.
+// 5. Once that has drained, the giver closes its route to the taker. A leaver can now exit.
 // 6. Once that has drained too, the taker is done.
 
 part of ring
@@ -12,9 +13,9 @@ part of ring
 // An arc that's being given away. It starts after `predecessor`.
 type Transfer { taker: Node, predecessor: Node, through: Key }
 
-// The receiving end of the route that a handover retires. Its sender says the total as it closes
-// it.
-type OldRoute { arrived: Int = 0, total: Int? = none }
+// The receiving end of the route that a handover retires: the link from the peer's predecessor
+// until then, and at a taker, the giver's stragglers. The sender says the total as it closes it.
+type OldRoute { predecessor: Node? = none, arrived: Int = 0, total: Int? = none }
 
 fn Transfer.arc(self) -> Arc { Arc { after: @predecessor.id, through: @through } }
 
@@ -27,9 +28,12 @@ fn Peer.transfer(self) -> read Transfer? {
   }
 }
 
-// Gives up the start of this peer's arc.
+fn Peer.has_released_all(self) -> Bool { @transfer()?.through == @me.id }
+
+// Gives up the start of this peer's arc to a newcomer, or all of it to the successor.
 fn Peer.release(edit self, through: Key, take taker: Node) {
-  transfer = Transfer { taker, predecessor: @retire_incoming(taker), through }
+  predecessor = @retire_incoming(if through == @me.id { @me } else { taker })
+  transfer = Transfer { taker, predecessor, through }
   @events.push_back(:released(transfer.arc(), taker))
   @phase = :packing(transfer)
   @redirect_turns()
@@ -38,24 +42,34 @@ fn Peer.release(edit self, through: Key, take taker: Node) {
 // Makes the incoming link part of the old route, and returns the peer that it came from.
 fn Peer.retire_incoming(edit self, take new_predecessor: Node) -> Node {
   Link { node, count } = replace(edit @incoming, Link { node: new_predecessor })
+  @old_route.predecessor = node
   @old_route.arrived += count
   node
 }
 
-fn Peer.awaits_arc(self) -> Bool { @phase is :knocking }
+fn Peer.awaits_arc(self) -> Bool { @phase is :knocking | :reserved_for_predecessor }
 
-fn Peer.can_acquire(self, predecessor: Node, through: Key) -> Bool {
-  @phase is :knocking and through == @me.id and predecessor.id != @me.id
+// An arc has to end at a newcomer, or else just where the taker's own arc starts.
+fn Peer.can_acquire(self, giver: Node, predecessor: Node, through: Key) -> Bool {
+  match @phase {
+    :knocking => through == @me.id and predecessor.id != @me.id
+    :reserved_for_predecessor => giver == @incoming.node
+      and through == giver.id
+      and Arc { after: predecessor.id, through: @me.id }.can_split_at(through)
+    else => false
+  }
 }
 
 fn Peer.acquire(edit self, giver: Node, predecessor: Node, through: Key, take cargo: Cargo) {
   @events.push_back(:acquired(Arc { after: predecessor.id, through }, giver, cargo))
-  @outgoing = Link { node: giver }
-  @events.push_back(:joined)
+  if @phase is :knocking {
+    @outgoing = Link { node: giver }
+    @events.push_back(:joined)
+  }
 
   @phase = :settling
   _ = @retire_incoming(predecessor)
-  @send(predecessor.address, :relink)
+  if predecessor == @me { @relink(predecessor) } else { @send(predecessor.address, :relink) }
   for errand in take replace(edit @waiting, []) { @dispatch(errand) }
 }
 
@@ -63,6 +77,10 @@ fn Peer.acquire(edit self, giver: Node, predecessor: Node, through: Key, take ca
 fn Peer.relink(edit self, take successor: Node) {
   Link { node, count } = replace(edit @outgoing, Link { node: successor })
   if node == @me { @old_route.total = count } else { @send(node.address, :close(count)) }
+
+  // The old successor forgets a request for its link, and the new one may come at another place in
+  // the order of reservations. So the leave starts again.
+  if @departure is :asking { @resume_leave(:queued) }
 }
 
 fn Peer.can_close_old_route(self, total: Int) -> Bool {
@@ -74,7 +92,12 @@ fn Peer.can_close_old_route(self, total: Int) -> Bool {
 // The old route has drained, so there can be no more stragglers.
 fn Peer.finish_handover(edit self) {
   @old_route = OldRoute {}
-  if replace(edit @phase, :idle) is :forwarding(transfer) {
-    @send(transfer.taker.address, :close(replace(edit @forwarded, 0)))
-  }
+  :forwarding(transfer) = replace(edit @phase, :idle) else return
+  stragglers = replace(edit @forwarded, 0)
+  if transfer.through != @me.id { return @send(transfer.taker.address, :close(stragglers)) }
+
+  // A leaver's taker is its successor, so the link between them ends too.
+  @send(transfer.taker.address, :close(stragglers + @outgoing.count))
+  @phase = :gone
+  @events.push_back(:cleared)
 }

@@ -13,6 +13,8 @@ type Body<Request: Owned, Cargo: Owned> =
   | refuse(Refusal)  // The newcomer can't come in.
   | route(Errand<Request>)  // An errand goes one step clockwise.
   | straggler(Errand<Request>)  // An errand follows an arc from its giver to its taker.
+  | reserve  // I want to leave, so reserve the link from me to you.
+  | grant  // It's reserved.
   | handover(Node, Key, Cargo)  // The arc after this peer and through this key is now yours.
   | relink  // I'm your successor now.
   | close(Int)  // I sent this many messages on the old route, and will send no more.
@@ -26,10 +28,11 @@ fn Peer.expects(self, message: Message<Request, Cargo>) -> Bool {
   match message.body {
     :knock => true
     :refuse(_) => @phase is :knocking
-    :route(_) => @has_link_from(message.from)
+    :route(_) | :reserve => @has_link_from(message.from)
     :straggler(_) => @awaits_arc() or @phase is :settling
-    :handover(predecessor, through, _) => @can_acquire(predecessor, through)
-    :relink => @is_in_ring()
+    :grant => @is_in_ring() and @departure is :asking and message.from == @outgoing.node
+    :handover(predecessor, through, _) => @can_acquire(message.from, predecessor, through)
+    :relink => @is_in_ring() and @departure is not :granted
     :close(total) => @can_close_old_route(total)
   }
 }

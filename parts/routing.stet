@@ -42,9 +42,9 @@ fn Peer.send_clockwise(edit self, take body: Body<Request, Cargo>) {
   @send(@outgoing.node.address, body)
 }
 
-// A giver still hears from the predecessor that it had before it released the arc.
+// Until its old route has drained, a peer still hears from the predecessor that it had before.
 fn Peer.has_link_from(self, sender: Node) -> Bool {
-  @is_in_ring() and (sender == @incoming.node or @transfer()?.predecessor == sender)
+  @is_in_ring() and (sender == @incoming.node or @old_route.predecessor == sender)
 }
 
 fn Peer.count_arrival(edit self, sender: Node) {

@@ -1,18 +1,31 @@
 // Decides who may change the ring next. Each peer guards the link from its predecessor, and lets
 // one change at a time reserve it. The others wait for their turns.
+//
+// A join splits one link, which the newcomer's successor guards. A leave merges two, the leaver's
+// own and its successor's. If every leaver took its own first, a whole ring of them would wait for
+// each other. So a leaver first takes the link whose guard has the lower identifier.
 
 part of ring
 
 // What a peer's incoming link is reserved for.
 type Phase =
-  | knocking              // The peer is a newcomer that has no arc yet.
-  | idle                  // The link isn't reserved.
-  | packing(Transfer)     // The peer has released an arc, and is waiting for its user's cargo.
-  | forwarding(Transfer)  // It has sent the arc, and its old route is draining.
-  | settling              // It has acquired an arc, and the route from the giver is draining.
+  | knocking                  // The peer is a newcomer that has no arc yet.
+  | idle                      // The link isn't reserved.
+  | reserved_for_self         // The peer wants to leave, and is waiting for its successor's link.
+  | reserved_for_predecessor  // Its predecessor may leave, and will then hand over its arc.
+  | packing(Transfer)         // The peer has released an arc, and is waiting for its user's cargo.
+  | forwarding(Transfer)      // It has sent the arc, and its old route is draining.
+  | settling                  // It has acquired an arc, and the route from the giver is draining.
   | gone
 
-type Turn = admit(Node)
+type Turn = admit(Node) | let_predecessor_leave | leave
+
+// How far a peer has got with leaving.
+type Departure =
+  | staying
+  | queued   // It's waiting for a turn.
+  | asking   // It has asked for its successor's link.
+  | granted  // It has its successor's link.
 
 fn Peer.answer_knock(edit self, take newcomer: Node) {
   // A contact that's still joining could hold the knock, but then two newcomers that named each
@@ -33,14 +46,49 @@ fn Peer.consider_newcomer(edit self, take newcomer: Node) {
   }
 }
 
+fn Peer.consider_leaver(edit self) {
+  // A giver's old predecessor is about to be relinked, and will then ask its new successor.
+  if @transfer() is none { @turns.push_back(:let_predecessor_leave) }
+}
+
 // Ends the change that's under way if it's done, and then starts the next one if it can.
 fn Peer.advance(edit self) {
   if @old_route.has_drained() { @finish_handover() }
   while @phase is :idle and @turns.pop_front() is some(turn) {
     match take turn {
       :admit(newcomer) => @release(newcomer.id, newcomer)
+      :let_predecessor_leave => {
+        @phase = :reserved_for_predecessor
+        @send(copy @incoming.node.address, :grant)
+      }
+      :leave => @try_to_leave()
     }
   }
+}
+
+// It's this peer's own turn to use its incoming link.
+fn Peer.try_to_leave(edit self) {
+  if @departure is :granted {
+    @release(@me.id, @outgoing.node)
+  } else if @outgoing.node != @me {
+    if @me.id < @outgoing.node.id { @phase = :reserved_for_self }
+    @departure = :asking
+    @send_clockwise(:reserve)
+  } else if @turns.is_empty() {
+    @departure = :staying
+    @events.push_back(:leave_refused)
+  } else {
+    // The peer is alone, but a newcomer is waiting that can take its keys.
+    @turns.push_back(:leave)
+  }
+}
+
+// The peer's successor has answered, or has been replaced. Its leave has already waited for a turn,
+// so it gets the next one.
+fn Peer.resume_leave(edit self, departure: Departure) {
+  @departure = departure
+  if @phase is :reserved_for_self { @phase = :idle }
+  @turns.push_front(:leave)
 }
 
 // The waiting turns were about an arc that this peer has just released some of.
@@ -48,6 +96,8 @@ fn Peer.redirect_turns(edit self) {
   for turn in take replace(edit @turns, Deque()).into_list() {
     match take turn {
       :admit(newcomer) => @dispatch(:join(newcomer))
+      :let_predecessor_leave => {}  // It will ask again once it's relinked.
+      :leave => @turns.push_back(:leave)
     }
   }
 }

@@ -29,11 +29,12 @@ fn add_work(edit network: Network, edit rng: random.Rng) {
   match rng.below(8) {
     0 => network.join(any_of(ids, edit rng), contact: at)
     1 => network.join(any_of(ids, edit rng), contact: rng.below(network.hosts.size))
+    2 | 3 => network.plan_leave(at)
     else => network.plan_request(at, any_of(watched, edit rng))
   }
 }
 
-test "the rules hold through random joins and requests" (seed: u64) {
+test "the rules hold through random joins, leaves and requests" (seed: u64) {
   var rng = random.new(seed)
   var network = Network.new([any_of(ids, edit rng)], watched)
   pace = 2 + rng.below(8)
@@ -52,4 +53,17 @@ test "of many newcomers at once, one gets in for each identifier" (seed: u64) {
   network.check_at_rest()
   expect network.members().map(member => member.id) == ids
   expect network.hosts.count(host => host.status is :refused(:duplicate_id)) == ids.size + 1
+}
+
+test "when every peer leaves at once, one stays with all the keys" (seed: u64) {
+  var rng = random.new(seed), network = Network.new(ids, watched)
+  for at in 0..ids.size {
+    network.plan_leave(at)
+    _ = network.make(:act(at, 0))
+    network.plan_request(at, any_of(watched, edit rng))
+  }
+
+  while step(edit network, edit rng) {}
+  network.check_at_rest()
+  expect network.hosts.count(host => host.status is :cleared) == ids.size - 1
 }

@@ -10,8 +10,8 @@ type Ticket = Int
 
 pub data Record { key: Key, served: List<Ticket> = [] }
 
-pub type Action = pack | submit(Key, Ticket)
-pub type Status = joining | member | refused(Refusal)
+pub type Action = pack | submit(Key, Ticket) | leave
+pub type Status = joining | member | refused(Refusal) | cleared
 
 pub data Envelope {
   to: Size,
@@ -29,6 +29,7 @@ pub data Host {
   // The records of a released arc, until they're handed over.
   parcel: List<Record> = [],
   to_do: List<Action> = [],
+  is_leaving: Bool = false,
 }
 
 pub data Network {
@@ -71,6 +72,9 @@ pub fn Network.plan_request(edit self, at: Size, key: Key) {
   @hosts[at].to_do.push(:submit(key, @tickets_issued))
   @tickets_issued += 1
 }
+
+// The host will ask to leave at some time while it's in the ring.
+pub fn Network.plan_leave(edit self, at: Size) { @hosts[at].to_do.push(:leave) }
 
 // Returns all that could happen next.
 pub fn Network.moves(self) -> List<Move> {
@@ -123,6 +127,10 @@ fn Network.act(edit self, at: Size, action: Action) {
       host.peer.submit(key, ticket)
       @accepted.push((key, ticket))
     }
+    :leave => {
+      host.peer.leave()
+      host.is_leaving = true
+    }
   }
 
   @handle_events(at, cause: copy host.peer.me)
@@ -130,11 +138,12 @@ fn Network.act(edit self, at: Size, action: Action) {
 
 // `cause` is the peer whose message or action led to the events.
 fn Network.handle_events(edit self, at: Size, cause: Node) {
+  var was_refused_leave = false
   edit host = @hosts[at]
   while host.peer.next_event() is some(event) {
     match take event {
       :send(address, message) => {
-        expect position(address) != at or host.status is :joining
+        expect position(address) != at or host.status is :joining  // It may be its own contact.
         @wire.push(Envelope { to: position(address), message })
       }
       :deliver(key, ticket) => {
@@ -165,6 +174,16 @@ fn Network.handle_events(edit self, at: Size, cause: Node) {
         expect reason is :contact_not_in_ring or cause.id == host.peer.me.id
         host.status = :refused(reason)
       }
+      :cleared => {
+        expect host.is_leaving and host.records.is_empty() and not host.to_do.has(:pack)
+        host.is_leaving = false
+        host.status = :cleared
+      }
+      :leave_refused => {
+        expect host.is_leaving
+        host.is_leaving = false
+        was_refused_leave = true
+      }
     }
   }
 
@@ -174,6 +193,8 @@ fn Network.handle_events(edit self, at: Size, cause: Node) {
     has_record = host.records.any(record => record.key == key)
     expect host.peer.owns(key) == has_record and (host.peer.next_hop(key) == :here) == has_record
   }
+
+  if was_refused_leave { expect @members().size == 1 }
 }
 
 // Checks the rules that hold at every moment.
@@ -204,7 +225,7 @@ pub fn Network.check_at_rest(self) {
 
   var served = List<(Key, Ticket)>()
   for host in @hosts {
-    expect host.status is not :joining
+    expect host.status is not :joining and not host.is_leaving
     for record in host.records {
       for ticket in record.served { served.push((record.key, ticket)) }
     }
