@@ -7,6 +7,8 @@ pub module
 
 part parts/messages, parts/routing, parts/turns, parts/handover
 
+import bytes { Bytes }
+import json { Json }
 import ./arc as arcs
 
 pub type Key = arcs.Key

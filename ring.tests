@@ -173,3 +173,8 @@ test "asking to leave twice is the same as asking once" {
   low.leave()
   expect low == before
 }
+
+test "a message reads back from bytes and from JSON" (message: TestMessage) {
+  expect bytes.try_decode<TestMessage>(bytes.encode(message)) == message
+  expect json.try_decode<TestMessage>(json.encode(message)) == message
+}

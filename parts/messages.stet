@@ -8,6 +8,10 @@ pub type Message<Request: Owned, Cargo: Owned> {
   body: Body<Request, Cargo>,
 }
 
+// A message can be written in either format, if its Request and Cargo can.
+pub Message<Request: Bytes<For> + Owned, Cargo: Bytes<For> + Owned> is Bytes
+pub Message<Request: Json + Owned, Cargo: Json + Owned> is Json
+
 type Body<Request: Owned, Cargo: Owned> =
   | knock  // A newcomer asks its contact to let it in.
   | refuse(Refusal)  // The newcomer can't come in.

@@ -1,0 +1,11 @@
+import system { FakeLog, FakeStdout }
+
+test "the last server ends up with every value" {
+  var stdout = FakeStdout.new()
+  code = with Console = edit stdout, Log = FakeLog.new() { main() }
+  expect code == 0
+
+  printed = stdout.out.utf8_lossy()
+  expect printed.contains("beech is refused: duplicate_id\n")
+  expect printed.ends_with("the last one, and stays\n  cedar has [\"apple\", \"fig\", \"plum\"]\n")
+}
