@@ -178,3 +178,44 @@ test "a message reads back from bytes and from JSON" (message: TestMessage) {
   expect bytes.try_decode<TestMessage>(bytes.encode(message)) == message
   expect json.try_decode<TestMessage>(json.encode(message)) == message
 }
+
+// With so few nodes, a made-up message often comes from a neighbor.
+table Sender | id: Key {
+  lowest     | 10
+  low        | 20
+  high       | 50
+}
+
+type Call =
+  | receive(Sender, Body<Text, Text>)
+  | receive_handover(Sender, Sender, Sender)
+  | leave
+  | hand_over
+  | submit(Key)
+
+fn make_call(edit peer: TestPeer, call: Call) {
+  match call {
+    :receive(sender, body) => peer.receive(Message { from: node(sender.id), body })
+    :receive_handover(sender, after, through) => peer.receive(Message {
+      from: node(sender.id),
+      body: :handover(node(after.id), through.id, "data"),
+    })
+    :leave => peer.leave()
+    :hand_over => peer.hand_over("data")
+    :submit(key) => peer.submit(key, "request")
+  }
+}
+
+test "a call that's out of place changes nothing, and never panics" (calls: List<Call>) {
+  var peer = each(ring_of_two().0, ring_of_two().1, join_under_way().0, join_under_way().1)
+  for call in calls {
+    before = peer
+    make_call(edit peer, call) catch _ { expect peer == before }
+  }
+}
+
+test "a problem says what went wrong" {
+  expect "{Problem.not_in_ring}" == "the peer isn't in a ring"
+  expect "{Problem.nothing_released}" == "the peer has no released arc to hand over"
+  expect "{Problem.unexpected_message}" == "the peer wasn't expecting that message"
+}

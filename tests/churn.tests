@@ -26,10 +26,14 @@ fn step(edit network: Network, edit rng: random.Rng) -> Bool {
 fn add_work(edit network: Network, edit rng: random.Rng) {
   members = network.members()
   at = position(members[rng.below(members.size)].address)
-  match rng.below(8) {
+  match rng.below(10) {
     0 => network.join(any_of(ids, edit rng), contact: at)
     1 => network.join(any_of(ids, edit rng), contact: rng.below(network.hosts.size))
     2 | 3 => network.plan_leave(at)
+    4 => if network.hosts.find_last_where(host => host.status is :cleared) is some(exited) {
+      // It comes straight back as the same node, while its last messages may be on their way.
+      network.join(network.hosts[exited].peer.me.id, contact: at, replacing: exited)
+    }
     else => network.plan_request(at, any_of(watched, edit rng))
   }
 }

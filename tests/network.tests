@@ -60,11 +60,15 @@ pub fn Network.new(ids: [Key], watched: [Key]) -> Network {
   network
 }
 
-pub fn Network.join(edit self, id: Key, contact: Size) {
-  var peer = Peer<Ticket, List<Record>>.join(Node { id, address: "{@hosts.size}" }, "{contact}")
-  some(:send(address, message)) = peer.next_event() else panic("a newcomer has to knock")
-  @wire.push(Envelope { to: position(address), message, is_knock: true })
-  @hosts.push(Host { peer, status: :joining })
+// A newcomer gets a new address, unless it's `replacing` a host that has exited.
+pub fn Network.join(edit self, id: Key, contact: Size, replacing: Size? = none) {
+  address = "{replacing else @hosts.size}"
+  var peer = Peer<Ticket, List<Record>>.join(Node { id, address }, "{contact}")
+  some(:send(to, message)) = peer.next_event() else panic("a newcomer has to knock")
+  @wire.push(Envelope { to: position(to), message, is_knock: true })
+
+  host = Host { peer, status: :joining }
+  if replacing is some(at) { @hosts[at] = host } else { @hosts.push(host) }
 }
 
 // The host will submit a request at some time while it's in the ring.
