@@ -5,7 +5,7 @@
 
 pub module
 
-part parts/messages, parts/routing, parts/turns, parts/handover
+part parts/messages, parts/routing, parts/turns, parts/handover, parts/tokens
 
 import bytes { Bytes }
 import json { Json }
@@ -69,12 +69,20 @@ pub type Peer<Request: Owned, Cargo: Owned> {
 
 // Starts a new ring, in which this peer owns every key.
 pub fn Peer.start(take me: Node) -> Peer<Request, Cargo> {
+  claim result.is_valid()
+  claim every token: Token<Request> {
+    result.count(token) == if token is :key(_) { 1 } else { 0 }
+  }
+
   Peer { me, phase: :idle, incoming: Link { node: me }, outgoing: Link { node: me } }
 }
 
 // Makes a peer that asks to join the ring of the peer at the address `contact`. The answer is the
 // event `joined` or `join_refused`.
 pub fn Peer.join(take me: Node, contact: Str) -> Peer<Request, Cargo> {
+  claim result.is_valid()
+  claim every token: Token<Request> { result.count(token) == 0 }
+
   var peer = Peer<Request, Cargo>.start(me)
   peer.phase = :knocking
   peer.send(contact, :knock)
@@ -84,6 +92,10 @@ pub fn Peer.join(take me: Node, contact: Str) -> Peer<Request, Cargo> {
 // Asks to leave the ring. The answer is the event `cleared` or `leave_refused`, and until then the
 // peer has to be run as usual. Asking again in the meantime does nothing.
 pub fn Peer.leave(edit self) fails Problem {
+  claim fails == not (old self).is_in_ring()
+  claim if fails { identical(self, old self) }
+  claim if (old self).is_valid() { @is_valid() and @has_same_tokens(old self) }
+
   if not @is_in_ring() { fail :not_in_ring }
   if @departure is not :staying { return }
   @departure = :queued
@@ -93,6 +105,16 @@ pub fn Peer.leave(edit self) fails Problem {
 
 // Sends a request toward its key's owner, which gets it in a `deliver` event.
 pub fn Peer.submit(edit self, key: Key, take request: Request) fails Problem {
+  claim fails == not (old self).is_in_ring()
+  claim if fails { identical(self, old self) }
+  claim if (old self).is_valid() { @is_valid() }
+  claim if succeeds {
+    every token: Token<Request> {
+      added = if identical(token, :request(key, old request)) { 1 } else { 0 }
+      @count(token) == (old self).count(token) + added
+    }
+  }
+
   if not @is_in_ring() { fail :not_in_ring }
   @dispatch(:request(key, request))
 }
@@ -100,6 +122,9 @@ pub fn Peer.submit(edit self, key: Key, take request: Request) fails Problem {
 // Sends the data of the arc that this peer released to its new owner. The arc's requests wait until
 // then, so you can take your time.
 pub fn Peer.hand_over(edit self, take cargo: Cargo) fails Problem {
+  claim if fails { identical(self, old self) }
+  claim if (old self).is_valid() { @is_valid() and @has_same_tokens(old self) }
+
   :packing(transfer) = copy @phase else fail :nothing_released
   @send(transfer.taker.address, :handover(transfer.predecessor, transfer.through, cargo))
   @phase = :forwarding(transfer)
@@ -108,6 +133,14 @@ pub fn Peer.hand_over(edit self, take cargo: Cargo) fails Problem {
 // Takes in a message from another peer. It fails if the message doesn't fit the peer's state, which
 // never happens while each message is delivered once, to the peer that it was sent to.
 pub fn Peer.receive(edit self, take message: Message<Request, Cargo>) fails Problem {
+  claim if fails { identical(self, old self) }
+  claim if (old self).is_valid() { @is_valid() }
+  claim if succeeds and (old self).is_valid() {
+    every token: Token<Request> {
+      @count(token) == (old self).count(token) + (old message).count(token)
+    }
+  }
+
   if not @expects(message) { fail :unexpected_message }
 
   Message { from, body } = take message
@@ -137,10 +170,21 @@ pub fn Peer.receive(edit self, take message: Message<Request, Cargo>) fails Prob
 
 // Removes and returns the oldest event. Act on them in order, until there are none, after each call
 // that changes the peer. You can make more such calls while you do.
-pub fn Peer.next_event(edit self) -> Event<Request, Cargo>? { @events.pop_front() }
+pub fn Peer.next_event(edit self) -> Event<Request, Cargo>? {
+  claim if (old self).is_valid() { @is_valid() }
+  claim every token: Token<Request> {
+    taken = if result is some(event) { event.count(token) } else { 0 }
+    @count(token) == (old self).count(token) - taken
+  }
+
+  @events.pop_front()
+}
 
 // Returns where `submit` would send a request for this key, or none if the peer isn't in the ring.
 pub fn Peer.next_hop(self, key: Key) -> Hop? {
+  claim (result is none) == not @is_in_ring()
+  claim (result == :here) == @owns(key)
+
   if @is_in_ring() { @hop(key) } else { none }
 }
 

@@ -61,6 +61,18 @@ fn Peer.can_acquire(self, giver: Node, predecessor: Node, through: Key) -> Bool 
 }
 
 fn Peer.acquire(edit self, giver: Node, predecessor: Node, through: Key, take cargo: Cargo) {
+  proved require @can_acquire(giver, predecessor, through)
+  claim if (old self).is_valid() { @is_valid() }
+  claim every token: Token<Request> {
+    added = if token is :key(key) and Arc { after: predecessor.id, through }.has(key) {
+      1
+    } else {
+      0
+    }
+
+    @count(token) == (old self).count(token) + added
+  }
+
   @events.push_back(:acquired(Arc { after: predecessor.id, through }, giver, cargo))
   if @phase is :knocking {
     @outgoing = Link { node: giver }
@@ -73,6 +85,13 @@ fn Peer.acquire(edit self, giver: Node, predecessor: Node, through: Key, take ca
   for errand in take replace(edit @waiting, []) { @dispatch(errand) }
 }
 
+// A peer that was alone only gets a successor by handing it an arc. A leaver that has its
+// successor's link keeps that successor.
+fn Peer.can_relink(self) -> Bool {
+  if @outgoing.node == @me { return @phase is :forwarding(_) }
+  @is_in_ring() and @departure is not :granted
+}
+
 // Switches to a new successor, and closes the route to the old one.
 fn Peer.relink(edit self, take successor: Node) {
   Link { node, count } = replace(edit @outgoing, Link { node: successor })
@@ -83,10 +102,10 @@ fn Peer.relink(edit self, take successor: Node) {
   if @departure is :asking { @resume_leave(:queued) }
 }
 
+fn Peer.is_draining(self) -> Bool { @phase is :forwarding(_) | :settling }
+
 fn Peer.can_close_old_route(self, total: Int) -> Bool {
-  @phase is (:forwarding(_) | :settling)
-    and @old_route.total is none
-    and total >= @old_route.arrived
+  @is_draining() and @old_route.total is none and total >= @old_route.arrived
 }
 
 // The old route has drained, so there can be no more stragglers.

@@ -36,7 +36,7 @@ fn Peer.expects(self, message: Message<Request, Cargo>) -> Bool {
     :straggler(_) => @awaits_arc() or @phase is :settling
     :grant => @is_in_ring() and @departure is :asking and message.from == @outgoing.node
     :handover(predecessor, through, _) => @can_acquire(message.from, predecessor, through)
-    :relink => @is_in_ring() and @departure is not :granted
+    :relink => @can_relink()
     :close(total) => @can_close_old_route(total)
   }
 }

@@ -18,6 +18,11 @@ fn Errand.key(self) -> Key {
 
 // Carries out an errand, or passes it on.
 fn Peer.dispatch(edit self, take errand: Errand<Request>) {
+  claim if (old self).is_valid() { @is_valid() }
+  claim every token: Token<Request> {
+    @count(token) == (old self).count(token) + (old errand).count(token)
+  }
+
   match @hop(errand.key()) {
     :here => match take errand {
       :request(key, request) => @events.push_back(:deliver(key, request))

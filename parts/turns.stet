@@ -53,8 +53,12 @@ fn Peer.consider_leaver(edit self) {
 
 // Ends the change that's under way if it's done, and then starts the next one if it can.
 fn Peer.advance(edit self) {
-  if @old_route.has_drained() { @finish_handover() }
+  claim if (old self).is_valid() { @is_valid() and @has_same_tokens(old self) }
+
+  if @is_draining() and @old_route.has_drained() { @finish_handover() }
   while @phase is :idle and @turns.pop_front() is some(turn) {
+    invariant if (old self).is_valid() { @is_valid() and @has_same_tokens(old self) }
+
     match take turn {
       :admit(newcomer) => @release(newcomer.id, newcomer)
       :let_predecessor_leave => {
@@ -93,7 +97,11 @@ fn Peer.resume_leave(edit self, departure: Departure) {
 
 // The waiting turns were about an arc that this peer has just released some of.
 fn Peer.redirect_turns(edit self) {
+  claim @is_valid() and @has_same_tokens(old self)
+
   for turn in take replace(edit @turns, Deque()).into_list() {
+    invariant @is_valid() and @has_same_tokens(old self)
+
     match take turn {
       :admit(newcomer) => @dispatch(:join(newcomer))
       :let_predecessor_leave => {}  // It will ask again once it's relinked.

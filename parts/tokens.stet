@@ -1,0 +1,59 @@
+// Terms for the claims that nothing is lost or doubled. None of this is compiled.
+
+part of ring
+
+// Something that only ever moves: the responsibility for a key, or a request.
+internal type Token<Request: Owned> = key(Key) | request(Key, Request)
+
+// Counts a token in a peer, including in the events that its user hasn't taken yet.
+internal spec fn Peer.count(self, token: Token<Request>) -> Int {
+  owned = if token is :key(key) and @owns(key) { 1 } else { 0 }
+  packing = if token is :key(key) and @is_packing(key) { 1 } else { 0 }
+  owned
+    + packing
+    + @waiting.sum(errand => errand.count(token))
+    + @events.items().sum(event => event.count(token))
+}
+
+internal spec fn Event.count(self, token: Token<Request>) -> Int {
+  match self {
+    :send(_, message) => message.count(token)
+    :deliver(key, request) => if identical(token, :request(key, request)) { 1 } else { 0 }
+    else => 0
+  }
+}
+
+internal spec fn Message.count(self, token: Token<Request>) -> Int { @body.count(token) }
+
+spec fn Body.count(self, token: Token<Request>) -> Int {
+  match self {
+    :route(errand) | :straggler(errand) => errand.count(token)
+    :handover(predecessor, through, _) => if token is :key(key)
+        and Arc { after: predecessor.id, through }.has(key) {
+      1
+    } else {
+      0
+    }
+    else => 0
+  }
+}
+
+spec fn Errand.count(self, token: Token<Request>) -> Int {
+  if self is :request(key, request) and identical(token, :request(key, request)) { 1 } else { 0 }
+}
+
+// Whether the peer has released this key, and not yet sent it.
+internal spec fn Peer.is_packing(self, key: Key) -> Bool {
+  @phase is :packing(transfer) and transfer.arc().has(key)
+}
+
+spec fn Peer.has_same_tokens(self, other: Peer<Request, Cargo>) -> Bool {
+  every token: Token<Request> { @count(token) == other.count(token) }
+}
+
+// Each newcomer that's waiting for a turn belongs inside this peer's arc.
+internal spec fn Peer.is_valid(self) -> Bool {
+  every turn in @turns.items() {
+    if turn is :admit(newcomer) { @owns(newcomer.id) and newcomer.id != @me.id }
+  }
+}
