@@ -25,7 +25,7 @@ fn Peer.dispatch(edit self, take errand: Errand<Request>) {
 
   match @hop(errand.key()) {
     :here => match take errand {
-      :request(key, request) => @events.push_back(:deliver(key, request))
+      :request(key, request) => @deliver(key, request)
       :join(newcomer) => @consider_newcomer(newcomer)
     }
     :successor(_) => @send_clockwise(:route(errand))
@@ -34,6 +34,12 @@ fn Peer.dispatch(edit self, take errand: Errand<Request>) {
       @send(taker.address, :straggler(errand))
     }
   }
+}
+
+fn Peer.deliver(edit self, key: Key, take request: Request) {
+  proved require @owns(key)
+
+  @events.push_back(:deliver(key, request))
 }
 
 fn Peer.hop(self, key: Key) -> Hop {

@@ -7,6 +7,9 @@ internal type Token<Request: Owned> = key(Key) | request(Key, Request)
 
 // Counts a token in a peer, including in the events that its user hasn't taken yet.
 internal spec fn Peer.count(self, token: Token<Request>) -> Int {
+  claim result >= 0
+  claim if token is :key(key) and @owns(key) { result >= 1 }
+
   owned = if token is :key(key) and @owns(key) { 1 } else { 0 }
   packing = if token is :key(key) and @is_packing(key) { 1 } else { 0 }
   owned
