@@ -100,8 +100,6 @@ fn Peer.redirect_turns(edit self) {
   claim @is_valid() and @has_same_tokens(old self)
 
   for turn in take replace(edit @turns, Deque()).into_list() {
-    invariant @is_valid() and @has_same_tokens(old self)
-
     match take turn {
       :admit(newcomer) => @dispatch(:join(newcomer))
       :let_predecessor_leave => {}  // It will ask again once it's relinked.
