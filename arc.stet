@@ -14,7 +14,7 @@ pub fn Arc.has(self, key: Key) -> Bool {
 }
 
 // Whether a cut just after this key leaves an arc on each side.
-pub fn Arc.can_split_at(self, key: Key) -> Bool {
+internal fn Arc.can_split_at(self, key: Key) -> Bool {
   // The two parts have each of the arc's keys once, and no others.
   claim if result {
     every other: Key {

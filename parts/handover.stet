@@ -64,13 +64,7 @@ fn Peer.acquire(edit self, giver: Node, predecessor: Node, through: Key, take ca
   proved require @can_acquire(giver, predecessor, through)
   claim if (old self).is_valid() { @is_valid() }
   claim every token: Token<Request> {
-    added = if token is :key(key) and Arc { after: predecessor.id, through }.has(key) {
-      1
-    } else {
-      0
-    }
-
-    @count(token) == (old self).count(token) + added
+    @count(token) == (old self).count(token) + count_in_arc(predecessor.id, through, token)
   }
 
   @events.push_back(:acquired(Arc { after: predecessor.id, through }, giver, cargo))

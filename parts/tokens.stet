@@ -31,14 +31,13 @@ internal spec fn Message.count(self, token: Token<Request>) -> Int { @body.count
 spec fn Body.count(self, token: Token<Request>) -> Int {
   match self {
     :route(errand) | :straggler(errand) => errand.count(token)
-    :handover(predecessor, through, _) => if token is :key(key)
-        and Arc { after: predecessor.id, through }.has(key) {
-      1
-    } else {
-      0
-    }
+    :handover(predecessor, through, _) => count_in_arc(predecessor.id, through, token)
     else => 0
   }
+}
+
+spec fn count_in_arc<Request: Owned>(after: Key, through: Key, token: Token<Request>) -> Int {
+  if token is :key(key) and Arc { after, through }.has(key) { 1 } else { 0 }
 }
 
 spec fn Errand.count(self, token: Token<Request>) -> Int {
