@@ -1,2 +1,87 @@
 # ring
-A Stet package for a ring of peers that each own an arc of keys, and that join and leave at the same time. SPEC.md describes it, and NOTES.md has its rules.
+A Stet package for a ring of peers that divide a circular key space between them, and that may join and leave at the same time. Keys and identifiers are 64-bit numbers. Each peer owns the keys after its predecessor's identifier, up to and including its own.
+
+A `Peer` does no input or output. You pass it your requests and the messages that arrive for it, and act on the events that it gives back. Add it to a program with `stet add DIR peers/ring`, where DIR is this folder.
+
+```stet
+import peers/ring { Node, Peer }
+
+// This ring's requests are Texts, and so is the data that moves with an arc.
+type MyPeer = Peer<Text, Text>
+
+// Acts on one peer's next event. An address here is a position in the list.
+fn step(edit peers: List<MyPeer>, at: Int) -> Bool {
+  event = peers[at].next_event() else return false
+  match take event {
+    :send(address, message) => peers[address.to_int() else panic("no such peer")].receive(message)
+    :deliver(key, request) => Console.print("peer {at} serves {request} for key {key}")
+    :released(arc, _) => peers[at].hand_over("the data for {arc}")
+    :acquired(_, _, cargo) => Console.print("peer {at} gets {cargo}")
+    :joined => peers[at].submit(150, "hello")
+    :join_refused(reason) => Console.print("peer {at} is refused: {reason}")
+    :cleared => Console.print("peer {at} may exit")
+    :leave_refused => Console.print("peer {at} is the last one")
+  }
+
+  true
+}
+
+fn main() {
+  var peers: List<MyPeer> = [
+    Peer.start(Node { id: 100, address: "0" }),
+    Peer.join(Node { id: 200, address: "1" }, contact: "0"),
+  ]
+
+  while step(edit peers, 0) or step(edit peers, 1) {}
+  peers[0].leave()
+  while step(edit peers, 0) or step(edit peers, 1) {}
+}
+```
+```
+peer 1 gets the data for (100, 200]
+peer 1 serves hello for key 150
+peer 1 gets the data for (200, 100]
+peer 0 may exit
+```
+demo/main.stet is a small key-value store that sends its messages as bytes, and moves its values with their arcs.
+
+| Call | What it does |
+|-|-|
+| `Peer.start(me)` | Starts a ring. The peer owns every key, with no event to say so. |
+| `Peer.join(me, contact)` | Asks to join through any member. The answer is `joined` or `join_refused`. |
+| `leave()` | Asks to leave. Keep running the peer until `cleared` or `leave_refused`. |
+| `submit(key, request)` | Routes a request to the key's owner, which gets a `deliver` event. |
+| `hand_over(cargo)` | Answers a `released` event with the arc's data, now or later. The new owner gets it in an `acquired` event, before any of the arc's requests. |
+| `receive(message)` | Takes in a message from another peer's `send` event. |
+| `next_event()` | Returns the oldest event. Take them all, in order, after each of the calls above. |
+| `next_hop(key)` | Says where a request goes from this peer: `here`, to its `successor`, or after a `handover`. |
+| `arc()`, `owns(key)`, `predecessor()`, `successor()`, `is_in_ring()` | Describe the peer as it is after all of its events. |
+
+## What it needs from you
+- **Deliver each message exactly once,** in any order. A message can be written with `bytes.encode` or `json.encode`, if your request and cargo types can. Peers trust each other, and nothing recovers from a crash or a lost message.
+- **Give each running peer its own address.**
+- **Send requests through `submit`.** The ring can't wait for traffic that you send yourself by `next_hop` before it clears a peer.
+- **Choose a contact that's still running.** If your transport can't reach it, drop the newcomer and make another. If it's running but isn't in the ring, the newcomer is refused with `contact_not_in_ring`.
+
+Requests go from successor to successor, so one may pass every peer.
+
+## How it works
+Each peer guards the link from its predecessor. A join reserves the link that it splits, and a leave reserves the two that it merges, the one guarded by the lower identifier first, so leavers can't wait for each other in a circle. The giver then releases the arc and forwards its requests to the taker, which holds them until the arc arrives. The peer before the arc relinks to the taker, and tells the giver how many messages it sent on the old route. When they have all arrived, the giver tells the taker the same, and a leaver is cleared.
+
+## What's proved
+These hold for any number of peers, and any order of calls and deliveries (proved.stet). They're checked for requests and cargo that are Ints.
+- Every key has exactly one owner, or is in exactly one handover.
+- No two peers that own keys have the same identifier.
+- Every request that was accepted has been delivered once, or is still in a peer or a message, once.
+
+For one peer:
+- It only delivers a request while it owns the key, and `next_hop` says `here` for just the keys that it owns.
+- A call that's refused changes nothing.
+
+## What's only tested
+- Nothing is on its way to a peer that has been cleared, apart from a newcomer's first message.
+- Every join, leave and request finishes, no message is refused, and the ring ends up linked in order.
+- The `released` and `acquired` events match what a peer owns, and an arc's data arrives before its requests are delivered.
+- A newcomer is only called a duplicate by a peer that has its identifier.
+
+They're tested in every possible order of events for some scenarios of up to five peers, and in long random runs. One more run has 400 peers join at once and then leave at once.
