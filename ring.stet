@@ -115,6 +115,15 @@ pub fn Peer.submit(edit self, key: Key, take request: Request) fails Problem {
     }
   }
 
+  // The request goes where `next_hop` said that it would.
+  claim if (old self).next_hop(key) is some(hop) {
+    @events.size == old @events.size + 1 and match @events.items().last() {
+      some(:deliver(_, _)) => hop is :here
+      some(:send(to, _)) => hop is :successor(node) | :handover(node) and to == node.address
+      else => false
+    }
+  }
+
   if not @is_in_ring() { fail :not_in_ring }
   @dispatch(:request(key, request))
 }
@@ -184,6 +193,11 @@ pub fn Peer.next_event(edit self) -> Event<Request, Cargo>? {
 pub fn Peer.next_hop(self, key: Key) -> Hop? {
   claim (result is none) == not @is_in_ring()
   claim (result == :here) == @owns(key)
+  claim if result is some(:successor(node)) { @successor() == node }
+  claim match @taker_of(key) {
+    some(taker) => @owns(key) or result == :handover(taker)
+    none => result is not some(:handover(_))
+  }
 
   if @is_in_ring() { @hop(key) } else { none }
 }

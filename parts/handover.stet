@@ -28,10 +28,31 @@ fn Peer.transfer(self) -> read Transfer? {
   }
 }
 
+// The peer that this one is handing a key over to, if the key is in the arc that it released.
+spec fn Peer.taker_of(self, key: Key) -> Node? {
+  (:packing(transfer) | :forwarding(transfer)) = @phase else return none
+  if Arc { after: transfer.predecessor.id, through: transfer.through }.has(key) {
+    transfer.taker
+  } else {
+    none
+  }
+}
+
 fn Peer.has_released_all(self) -> Bool { @transfer()?.through == @me.id }
 
 // Gives up the start of this peer's arc to a newcomer, or all of it to the successor.
 fn Peer.release(edit self, through: Key, take taker: Node) {
+  // The keys that follow the arc to its taker are just those that this peer stops owning.
+  claim if (old self).owns(through) and (through == @me.id or through == (old taker).id) {
+    every key: Key {
+      if (old self).owns(key) and not @owns(key) {
+        @taker_of(key) == old taker
+      } else {
+        @taker_of(key) is none
+      }
+    }
+  }
+
   predecessor = @retire_incoming(if through == @me.id { @me } else { taker })
   transfer = Transfer { taker, predecessor, through }
   @events.push_back(:released(transfer.arc(), taker))

@@ -4,7 +4,7 @@
 // Each watched key has one record, which the users keep and move as the events tell them to. A
 // request is a numbered ticket, and serving it writes its number in the key's record.
 
-import ring { Arc, Key, Message, Node, Peer, Refusal }
+import ring { Arc, Hop, Key, Message, Node, Peer, Refusal }
 
 type Ticket = Int
 
@@ -28,6 +28,8 @@ pub data Host {
   records: List<Record> = [],
   // The records of a released arc, until they're handed over.
   parcel: List<Record> = [],
+  // The arc that it released last, and who to, for as long as its requests follow it there.
+  released: (Arc, Node)? = none,
   to_do: List<Action> = [],
   is_leaving: Bool = false,
 }
@@ -128,8 +130,14 @@ fn Network.act(edit self, at: Size, action: Action) {
       @wire.push(Envelope { to: position(address), message, keys })
     }
     :submit(key, ticket) => {
+      hop = host.peer.next_hop(key)
       host.peer.submit(key, ticket)
       @accepted.push((key, ticket))
+      if hop is some(:successor(node) | :handover(node)) {
+        some(:send(address, message)) = host.peer.next_event() else panic("no request was sent")
+        expect address == node.address and position(address) != at
+        @wire.push(Envelope { to: position(address), message })
+      }
     }
     :leave => {
       host.peer.leave()
@@ -157,8 +165,9 @@ fn Network.handle_events(edit self, at: Size, cause: Node) {
 
         record.served.push(ticket)
       }
-      :released(arc, _) => {
+      :released(arc, taker) => {
         expect not host.to_do.has(:pack)
+        host.released = (arc, taker)
         host.parcel = host.records.filter(record => covers(arc, record.key))
         host.records.retain(record => not covers(arc, record.key))
         host.to_do.push(:pack)
@@ -191,14 +200,32 @@ fn Network.handle_events(edit self, at: Size, cause: Node) {
     }
   }
 
-  // The peer says the same as its events did.
-  expect host.peer.is_in_ring() == (host.status is :member)
-  for key in @watched {
-    has_record = host.records.any(record => record.key == key)
-    expect host.peer.owns(key) == has_record and (host.peer.next_hop(key) == :here) == has_record
+  // No event says when requests stop following an arc, but it can't be before the taker has it.
+  if host.released is some((arc, taker))
+      and host.peer.next_hop(arc.through) is not some(:handover(_)) {
+    expect @hosts[position(taker.address)].peer.owns(arc.through)
+    @hosts[at].released = none
   }
 
+  @hosts[at].check_peer(@watched)
   if was_refused_leave { expect @members().size == 1 }
+}
+
+// Checks that the peer says the same as its events did.
+fn Host.check_peer(self, watched: [Key]) {
+  expect @peer.is_in_ring() == (@status is :member)
+  for key in watched {
+    has_record = @records.any(record => record.key == key)
+    expect @peer.owns(key) == has_record
+    expect @peer.next_hop(key)
+      == if has_record {
+        :here
+      } else if @released is some((arc, taker)) and covers(arc, key) {
+        :handover(taker)
+      } else {
+        @peer.successor().map(node => Hop.successor(node))
+      }
+  }
 }
 
 // Checks the rules that hold at every moment.
@@ -225,6 +252,7 @@ pub fn Network.check_at_rest(self) {
     peer = @hosts[position(member.address)].peer
     expect peer.predecessor() == before and peer.successor() == members[(i + 1) % members.size]
     expect peer.arc() == Arc { after: before.id, through: member.id }
+    expect @hosts[position(member.address)].released is none
   }
 
   var served = List<(Key, Ticket)>()
