@@ -143,6 +143,7 @@ pub fn Peer.hand_over(edit self, take cargo: Cargo) fails Problem {
 // never happens while each message is delivered once, to the peer that it was sent to.
 pub fn Peer.receive(edit self, take message: Message<Request, Cargo>) fails Problem {
   claim if fails { identical(self, old self) }
+  claim if (old message).is_knock() { never fails }
   claim if (old self).is_valid() { @is_valid() }
   claim if succeeds and (old self).is_valid() {
     every token: Token<Request> {

@@ -82,6 +82,19 @@ test "a newcomer with a member's identifier is refused" {
   expect not twin.is_in_ring() and high.arc() == Arc { after: 20, through: 50 }
 }
 
+test "a contact lets a newcomer wait while it's leaving, or its predecessor is" {
+  var (low, high) = ring_of_two()
+  low.leave()
+  pass(edit low, edit high)
+
+  // Each has reserved its link for that leave.
+  var contact = each(low, high)
+  _ = events_of(edit contact)
+  var newcomer = TestPeer.join(node(contact.me.id - 1), contact.me.address)
+  pass(edit newcomer, edit contact)
+  expect contact.next_event() is none and contact.turns.last() == :admit(newcomer.me)
+}
+
 test "a newcomer that names itself as its contact is refused" {
   var peer = TestPeer.join(node(1), "peer-1")
   for _ in 0..2 { peer.receive(sent(edit peer, 1)) }

@@ -23,7 +23,18 @@ type Body<Request: Owned, Cargo: Owned> =
   | relink  // I'm your successor now.
   | close(Int)  // I sent this many messages on the old route, and will send no more.
 
+internal spec fn Message.is_knock(self) -> Bool { @body is :knock }
+
 fn Peer.send(edit self, address: Str, take body: Body<Request, Cargo>) {
+  // A peer that's in the ring never turns a newcomer away, however busy it is, unless it's the
+  // owner of their shared identifier.
+  proved require if body is :refuse(reason) {
+    match reason {
+      :contact_not_in_ring => not @is_in_ring()
+      :duplicate_id => @owns(@me.id)
+    }
+  }
+
   @events.push_back(:send(address, Message { from: @me, body }))
 }
 

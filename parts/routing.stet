@@ -49,6 +49,8 @@ fn Peer.hop(self, key: Key) -> Hop {
 }
 
 fn Peer.send_clockwise(edit self, take body: Body<Request, Cargo>) {
+  proved require body is :route(_) | :reserve
+
   @outgoing.count += 1
   @send(@outgoing.node.address, body)
 }

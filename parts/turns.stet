@@ -39,6 +39,14 @@ fn Peer.answer_knock(edit self, take newcomer: Node) {
 
 // This peer owns the newcomer's identifier, so it's the only member that could have the same one.
 fn Peer.consider_newcomer(edit self, take newcomer: Node) {
+  proved require @owns(newcomer.id)
+
+  // Any other newcomer gets a turn, after all those that are waiting.
+  claim if (old newcomer).id != @me.id {
+    @turns.items() == (old @turns).items() + [:admit(old newcomer)]
+      and identical(@events, old @events)
+  }
+
   if newcomer.id == @me.id {
     @send(newcomer.address, :refuse(:duplicate_id))
   } else {

@@ -104,6 +104,14 @@ test "a newcomer joins and leaves as three peers leave" {
   explore(network)
 }
 
+// The contact may be at any stage of its own leave, or of its predecessor's.
+test "a newcomer gets in through a busy contact" {
+  var network = Network.new([10, 20, 30], watched)
+  network.plan_leave(each(0..3))
+  network.join(each(15, 20), contact: 1)
+  explore(network)
+}
+
 test "two newcomers join as two peers leave" {
   set_time_limit(120s)
   var network = all_leaving([10, 20])

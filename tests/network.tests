@@ -19,6 +19,8 @@ pub data Envelope {
   is_knock: Bool = false,
   // The keys whose records are inside.
   keys: List<Key> = [],
+  // The only reason that its sender could have had to refuse a newcomer, when it sent this.
+  fair_refusal: Refusal? = none,
 }
 
 // A peer and its user. Its address is its position in the network.
@@ -100,7 +102,7 @@ pub fn Network.make(edit self, move: Move) -> Size {
     :carry(i) => {
       envelope = @wire.remove(i)
       @hosts[envelope.to].peer.receive(envelope.message)
-      @handle_events(envelope.to, cause: envelope.message.from)
+      @handle_events(envelope.to, cause: envelope.message.from, envelope.fair_refusal)
       envelope.to
     }
     :act(at, i) => {
@@ -149,14 +151,14 @@ fn Network.act(edit self, at: Size, action: Action) {
 }
 
 // `cause` is the peer whose message or action led to the events.
-fn Network.handle_events(edit self, at: Size, cause: Node) {
+fn Network.handle_events(edit self, at: Size, cause: Node, fair_refusal: Refusal? = none) {
   var was_refused_leave = false
   edit host = @hosts[at]
   while host.peer.next_event() is some(event) {
     match take event {
       :send(address, message) => {
         expect position(address) != at or host.status is :joining  // It may be its own contact.
-        @wire.push(Envelope { to: position(address), message })
+        @wire.push(Envelope { to: position(address), message, fair_refusal: host.fair_refusal() })
       }
       :deliver(key, ticket) => {
         edit record = host.records.first_where(record => record.key == key) else {
@@ -183,7 +185,7 @@ fn Network.handle_events(edit self, at: Size, cause: Node) {
         host.status = :member
       }
       :join_refused(reason) => {
-        expect host.status is :joining
+        expect host.status is :joining and reason == fair_refusal
         expect reason is :contact_not_in_ring or cause.id == host.peer.me.id
         host.status = :refused(reason)
       }
@@ -209,6 +211,11 @@ fn Network.handle_events(edit self, at: Size, cause: Node) {
 
   @hosts[at].check_peer(@watched)
   if was_refused_leave { expect @members().size == 1 }
+}
+
+fn Host.fair_refusal(self) -> Refusal? {
+  if @status is not :member { return :contact_not_in_ring }
+  if @released is some((arc, _)) and arc.through == @peer.me.id { none } else { :duplicate_id }
 }
 
 // Checks that the peer says the same as its events did.
