@@ -92,6 +92,7 @@ pub fn Peer.join(take me: Node, contact: Str) -> Peer<Request, Cargo> {
 // Asks to leave the ring. The answer is the event `cleared` or `leave_refused`, and until then the
 // peer has to be run as usual. Asking again in the meantime does nothing.
 pub fn Peer.leave(edit self) fails Problem {
+  claim terminates
   claim fails == not (old self).is_in_ring()
   claim if fails { identical(self, old self) }
   claim if (old self).is_valid() { @is_valid() and @has_same_tokens(old self) }
@@ -105,6 +106,7 @@ pub fn Peer.leave(edit self) fails Problem {
 
 // Sends a request toward its key's owner, which gets it in a `deliver` event.
 pub fn Peer.submit(edit self, key: Key, take request: Request) fails Problem {
+  claim terminates
   claim fails == not (old self).is_in_ring()
   claim if fails { identical(self, old self) }
   claim if (old self).is_valid() { @is_valid() }
@@ -142,6 +144,7 @@ pub fn Peer.hand_over(edit self, take cargo: Cargo) fails Problem {
 // Takes in a message from another peer. It fails if the message doesn't fit the peer's state, which
 // never happens while each message is delivered once, to the peer that it was sent to.
 pub fn Peer.receive(edit self, take message: Message<Request, Cargo>) fails Problem {
+  claim terminates
   claim if fails { identical(self, old self) }
   claim if (old message).is_knock() { never fails }
   claim if (old self).is_valid() { @is_valid() }

@@ -179,6 +179,31 @@ test "the last peer stays, and can leave once it has company" {
   expect events_of(edit peer) is [_, :send("peer-20", Message { body: :reserve, .. })]
 }
 
+test "a lone peer admits a newcomer that's waiting behind its leave, and then leaves" {
+  var (low, high) = ring_of_two()
+  low.leave()
+  pass(edit low, edit high)
+  pass(edit high, edit low)
+  expect events_of(edit low) is [:released(_, _)]
+  low.hand_over("data")
+  pass(edit low, edit high)
+  expect high.next_event() is some(:acquired(_, _, _)) and high.successor() == node(50)
+  pass(edit high, edit low)
+
+  // It's alone, but has to let the old route drain before either turn.
+  var newcomer = TestPeer.join(node(30), "peer-50")
+  high.leave()
+  pass(edit newcomer, edit high)
+  pass(edit low, edit high)
+  expect events_of(edit high) == [:released(Arc { after: 50, through: 30 }, node(30))]
+
+  high.hand_over("data")
+  pass(edit high, edit newcomer)
+  expect newcomer.next_event() is some(:acquired(_, _, _)) and newcomer.next_event() == :joined
+  pass(edit newcomer, edit high)
+  expect events_of(edit high) is [_, :send("peer-30", Message { body: :reserve, .. })]
+}
+
 test "asking to leave twice is the same as asking once" {
   var (low, _) = ring_of_two()
   low.leave()

@@ -61,11 +61,15 @@ fn Peer.consider_leaver(edit self) {
 
 // Ends the change that's under way if it's done, and then starts the next one if it can.
 fn Peer.advance(edit self) {
+  claim terminates
   claim if (old self).is_valid() { @is_valid() and @has_same_tokens(old self) }
 
   if @is_draining() and @old_route.has_drained() { @finish_handover() }
   while @phase is :idle and @turns.pop_front() is some(turn) {
     invariant if (old self).is_valid() { @is_valid() and @has_same_tokens(old self) }
+
+    // A leave only goes back in line behind a newcomer, which is then closer to the front.
+    decreases (if @phase is :idle { @turns.size + 1 } else { 0 }, @turns_before_newcomer())
 
     match take turn {
       :admit(newcomer) => @release(newcomer.id, newcomer)
@@ -78,20 +82,34 @@ fn Peer.advance(edit self) {
   }
 }
 
+spec fn Peer.turns_before_newcomer(self) -> Int {
+  @turns.items().find_where(turn => turn is :admit(_)) else 0
+}
+
 // It's this peer's own turn to use its incoming link.
 fn Peer.try_to_leave(edit self) {
+  // The leave is refused just when nobody else could take this peer's keys.
+  spec was = old self
+  spec is_last =
+    was.outgoing.node == was.me and not was.turns.items().any(turn => turn is :admit(_))
+  claim if was.departure is :queued {
+    (@departure is :staying) == is_last
+      and (@events.size > was.events.size and @events.items().last() is some(:leave_refused))
+        == is_last
+  }
+
   if @departure is :granted {
     @release(@me.id, @outgoing.node)
   } else if @outgoing.node != @me {
     if @me.id < @outgoing.node.id { @phase = :reserved_for_self }
     @departure = :asking
     @send_clockwise(:reserve)
-  } else if @turns.is_empty() {
-    @departure = :staying
-    @events.push_back(:leave_refused)
-  } else {
+  } else if @turns.any(turn => turn is :admit(_)) {
     // The peer is alone, but a newcomer is waiting that can take its keys.
     @turns.push_back(:leave)
+  } else {
+    @departure = :staying
+    @events.push_back(:leave_refused)
   }
 }
 
