@@ -148,6 +148,7 @@ pub fn Peer.receive(edit self, take message: Message<Request, Cargo>) fails Prob
   claim if fails { identical(self, old self) }
   claim if (old message).is_knock() { never fails }
   claim if (old self).is_valid() { @is_valid() }
+  claim if (old self).is_valid() { @keeps_order_of(old self) and @admits_oldest_of(old self) }
   claim if succeeds and (old self).is_valid() {
     every token: Token<Request> {
       @count(token) == (old self).count(token) + (old message).count(token)
@@ -155,29 +156,7 @@ pub fn Peer.receive(edit self, take message: Message<Request, Cargo>) fails Prob
   }
 
   if not @expects(message) { fail :unexpected_message }
-
-  Message { from, body } = take message
-  match take body {
-    :knock => @answer_knock(from)
-    :refuse(reason) => {
-      @phase = :gone
-      @events.push_back(:join_refused(reason))
-    }
-    :route(errand) => {
-      @count_arrival(from)
-      @dispatch(errand)
-    }
-    :straggler(errand) => @accept_straggler(errand)
-    :reserve => {
-      @count_arrival(from)
-      @consider_leaver()
-    }
-    :grant => @resume_leave(:granted)
-    :handover(predecessor, through, cargo) => @acquire(from, predecessor, through, cargo)
-    :relink => @relink(from)
-    :close(total) => @old_route.total = total
-  }
-
+  @handle(message)
   @advance()
 }
 

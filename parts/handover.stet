@@ -88,6 +88,8 @@ fn Peer.acquire(edit self, giver: Node, predecessor: Node, through: Key, take ca
     @count(token) == (old self).count(token) + count_in_arc(predecessor.id, through, token)
   }
 
+  claim @phase is :settling and (old self).admissions().is_prefix_of(@admissions())
+
   @events.push_back(:acquired(Arc { after: predecessor.id, through }, giver, cargo))
   if @phase is :knocking {
     @outgoing = Link { node: giver }
@@ -97,7 +99,11 @@ fn Peer.acquire(edit self, giver: Node, predecessor: Node, through: Key, take ca
   @phase = :settling
   _ = @retire_incoming(predecessor)
   if predecessor == @me { @relink(predecessor) } else { @send(predecessor.address, :relink) }
-  for errand in take replace(edit @waiting, []) { @dispatch(errand) }
+  for errand in take replace(edit @waiting, []) {
+    invariant @phase is :settling and (old self).admissions().is_prefix_of(@admissions())
+
+    @dispatch(errand)
+  }
 }
 
 // A peer that was alone only gets a successor by handing it an arc. A leaver that has its

@@ -51,3 +51,38 @@ fn Peer.expects(self, message: Message<Request, Cargo>) -> Bool {
     :close(total) => @can_close_old_route(total)
   }
 }
+
+// Does what a message says. It's left to `advance` to start the next change.
+fn Peer.handle(edit self, take message: Message<Request, Cargo>) {
+  proved require @expects(message)
+  claim if (old self).is_valid() {
+    @is_valid() and every token: Token<Request> {
+      @count(token) == (old self).count(token) + (old message).count(token)
+    }
+  }
+
+  claim (old self).admissions().is_prefix_of(@admissions())
+  claim if @phase is :packing(_) { (old self).phase is :packing(_) }
+
+  Message { from, body } = take message
+  match take body {
+    :knock => @answer_knock(from)
+    :refuse(reason) => {
+      @phase = :gone
+      @events.push_back(:join_refused(reason))
+    }
+    :route(errand) => {
+      @count_arrival(from)
+      @dispatch(errand)
+    }
+    :straggler(errand) => @accept_straggler(errand)
+    :reserve => {
+      @count_arrival(from)
+      @consider_leaver()
+    }
+    :grant => @resume_leave(:granted)
+    :handover(predecessor, through, cargo) => @acquire(from, predecessor, through, cargo)
+    :relink => @relink(from)
+    :close(total) => @old_route.total = total
+  }
+}

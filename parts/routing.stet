@@ -16,12 +16,30 @@ fn Errand.key(self) -> Key {
   }
 }
 
+// Whether the two differ only in their turns, their events and how much they have sent.
+spec fn Peer.has_same_place(self, other: Peer<Request, Cargo>) -> Bool {
+  @me == other.me
+    and @phase == other.phase
+    and @incoming == other.incoming
+    and @outgoing.node == other.outgoing.node
+    and @old_route == other.old_route
+    and @departure == other.departure
+    and identical(@waiting, other.waiting)
+}
+
+spec fn Peer.turns_for(self, errand: Errand<Request>) -> [Turn] {
+  if errand is :join(newcomer) and @would_admit(:admit(newcomer)) { [:admit(newcomer)] } else { [] }
+}
+
 // Carries out an errand, or passes it on.
 fn Peer.dispatch(edit self, take errand: Errand<Request>) {
   claim if (old self).is_valid() { @is_valid() }
   claim every token: Token<Request> {
     @count(token) == (old self).count(token) + (old errand).count(token)
   }
+
+  claim @has_same_place(old self)
+  claim @turns.items() == (old @turns).items() + (old self).turns_for(old errand)
 
   match @hop(errand.key()) {
     :here => match take errand {

@@ -27,6 +27,25 @@ type Departure =
   | asking   // It has asked for its successor's link.
   | granted  // It has its successor's link.
 
+// The turns of the newcomers that are waiting here, oldest first.
+spec fn Peer.admissions(self) -> [Turn] { @turns.items().filter(turn => turn is :admit(_)) }
+
+spec fn Peer.would_admit(self, turn: Turn) -> Bool {
+  turn is :admit(newcomer) and @owns(newcomer.id) and newcomer.id != @me.id
+}
+
+// Those that were waiting, and still belong in this peer's arc, are first in line, in their order.
+spec fn Peer.keeps_order_of(self, was: Peer<Request, Cargo>) -> Bool {
+  was.admissions().filter(turn => @would_admit(turn)).is_prefix_of(@admissions())
+}
+
+// If this peer has begun to admit a newcomer since then, it's the one that had waited longest.
+spec fn Peer.admits_oldest_of(self, was: Peer<Request, Cargo>) -> Bool {
+  if was.phase is not :packing(_) and @phase is :packing(transfer) and transfer.through != @me.id {
+    was.admissions().is_empty() or was.admissions()[0] == :admit(transfer.taker)
+  }
+}
+
 fn Peer.answer_knock(edit self, take newcomer: Node) {
   // A contact that's still joining could hold the knock, but then two newcomers that named each
   // other would wait forever.
@@ -63,10 +82,18 @@ fn Peer.consider_leaver(edit self) {
 fn Peer.advance(edit self) {
   claim terminates
   claim if (old self).is_valid() { @is_valid() and @has_same_tokens(old self) }
+  claim if (old self).is_valid() { @keeps_order_of(old self) and @admits_oldest_of(old self) }
 
   if @is_draining() and @old_route.has_drained() { @finish_handover() }
   while @phase is :idle and @turns.pop_front() is some(turn) {
     invariant if (old self).is_valid() { @is_valid() and @has_same_tokens(old self) }
+    invariant if (old self).is_valid() {
+      if @phase is :packing(_) {
+        @keeps_order_of(old self) and @admits_oldest_of(old self)
+      } else {
+        @admissions() == (old self).admissions()
+      }
+    }
 
     // A leave only goes back in line behind a newcomer, which is then closer to the front.
     decreases (if @phase is :idle { @turns.size + 1 } else { 0 }, @turns_before_newcomer())
@@ -124,8 +151,14 @@ fn Peer.resume_leave(edit self, departure: Departure) {
 // The waiting turns were about an arc that this peer has just released some of.
 fn Peer.redirect_turns(edit self) {
   claim @is_valid() and @has_same_tokens(old self)
+  claim @admissions() == (old self).admissions().filter(turn => (old self).would_admit(turn))
 
-  for turn in take replace(edit @turns, Deque()).into_list() {
+  for at, turn in take replace(edit @turns, Deque()).into_list() {
+    spec done = (old @turns).items()[..at].filter(each => each is :admit(_))
+
+    invariant @has_same_place(old self)
+    invariant @admissions() == done.filter(each => (old self).would_admit(each))
+
     match take turn {
       :admit(newcomer) => @dispatch(:join(newcomer))
       :let_predecessor_leave => {}  // It will ask again once it's relinked.
