@@ -11,7 +11,7 @@ pub type World {
   accepted: List<(Key, Int)> = [],
   delivered: List<(Key, Int)> = [],
 }
-  claim every peer in @peers { peer.is_valid() }
+  claim every peer in @peers { peer.is_valid() and peer.is_tidy() }
 
   // Each key is in one place, and each request that was accepted is delivered or on its way.
   claim every token: Token<Int> {
@@ -79,6 +79,16 @@ pub proof fn no_request_is_delivered_twice(world: World, key: Key, request: Int)
   claim world.delivered.count_of((key, request)) <= world.accepted.count_of((key, request))
 
   no_count_is_negative(world.peers, world.wire, :request(key, request))
+}
+
+// By the time its user hears that it may exit, a peer has no arc, and no request or turn waits at
+// it.
+pub proof fn a_cleared_peer_holds_nothing(world: World, at: Size) {
+  require at < world.peers.size
+
+  spec peer = world.peers[at]
+  claim if peer.has_cleared_event() { peer.is_cleared() }
+  claim if peer.is_cleared() { peer.holds_nothing() and not peer.is_in_ring() }
 }
 
 proof fn no_count_is_negative(

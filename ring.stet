@@ -5,7 +5,7 @@
 
 pub module
 
-part parts/messages, parts/routing, parts/turns, parts/handover, parts/tokens
+part parts/messages, parts/routing, parts/turns, parts/handover, parts/tokens, parts/tidy
 
 import bytes { Bytes }
 import json { Json }
@@ -66,10 +66,17 @@ pub type Peer<Request: Owned, Cargo: Owned> {
   waiting: List<Errand<Request>> = [],
   events: Deque<Event<Request, Cargo>> = Deque(),
 }
+  claim every pub method {
+    if (old self).is_tidy() { @is_tidy() }
+  }
+  // There's no way back into the ring.
+  claim every pub method {
+    if (old self).phase is :gone { @phase is :gone }
+  }
 
 // Starts a new ring, in which this peer owns every key.
 pub fn Peer.start(take me: Node) -> Peer<Request, Cargo> {
-  claim result.is_valid()
+  claim result.is_valid() and result.is_tidy()
   claim every token: Token<Request> {
     result.count(token) == if token is :key(_) { 1 } else { 0 }
   }
@@ -80,7 +87,7 @@ pub fn Peer.start(take me: Node) -> Peer<Request, Cargo> {
 // Makes a peer that asks to join the ring of the peer at the address `contact`. The answer is the
 // event `joined` or `join_refused`.
 pub fn Peer.join(take me: Node, contact: Str) -> Peer<Request, Cargo> {
-  claim result.is_valid()
+  claim result.is_valid() and result.is_tidy()
   claim every token: Token<Request> { result.count(token) == 0 }
 
   var peer = Peer<Request, Cargo>.start(me)

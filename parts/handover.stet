@@ -88,6 +88,7 @@ fn Peer.acquire(edit self, giver: Node, predecessor: Node, through: Key, take ca
     @count(token) == (old self).count(token) + count_in_arc(predecessor.id, through, token)
   }
 
+  claim if (old self).is_tidy() { @is_tidy() }
   claim @phase is :settling and (old self).admissions().is_prefix_of(@admissions())
 
   @events.push_back(:acquired(Arc { after: predecessor.id, through }, giver, cargo))
@@ -101,6 +102,7 @@ fn Peer.acquire(edit self, giver: Node, predecessor: Node, through: Key, take ca
   if predecessor == @me { @relink(predecessor) } else { @send(predecessor.address, :relink) }
   for errand in take replace(edit @waiting, []) {
     invariant @phase is :settling and (old self).admissions().is_prefix_of(@admissions())
+    invariant if (old self).is_tidy() { @is_tidy() }
 
     @dispatch(errand)
   }

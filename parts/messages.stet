@@ -61,6 +61,7 @@ fn Peer.handle(edit self, take message: Message<Request, Cargo>) {
     }
   }
 
+  claim if (old self).is_tidy() { @is_tidy() }
   claim (old self).admissions().is_prefix_of(@admissions())
   claim if @phase is :packing(_) { (old self).phase is :packing(_) }
 

@@ -38,7 +38,7 @@ fn Peer.dispatch(edit self, take errand: Errand<Request>) {
     @count(token) == (old self).count(token) + (old errand).count(token)
   }
 
-  claim @has_same_place(old self)
+  claim @has_same_place(old self) and @has_cleared_event() == (old self).has_cleared_event()
   claim @turns.items() == (old @turns).items() + (old self).turns_for(old errand)
 
   match @hop(errand.key()) {

@@ -81,12 +81,14 @@ fn Peer.consider_leaver(edit self) {
 // Ends the change that's under way if it's done, and then starts the next one if it can.
 fn Peer.advance(edit self) {
   claim terminates
+  claim if (old self).is_tidy() { @is_tidy() }
   claim if (old self).is_valid() { @is_valid() and @has_same_tokens(old self) }
   claim if (old self).is_valid() { @keeps_order_of(old self) and @admits_oldest_of(old self) }
 
   if @is_draining() and @old_route.has_drained() { @finish_handover() }
   while @phase is :idle and @turns.pop_front() is some(turn) {
     invariant if (old self).is_valid() { @is_valid() and @has_same_tokens(old self) }
+    invariant if (old self).is_tidy() { @is_tidy() }
     invariant if (old self).is_valid() {
       if @phase is :packing(_) {
         @keeps_order_of(old self) and @admits_oldest_of(old self)
@@ -152,11 +154,16 @@ fn Peer.resume_leave(edit self, departure: Departure) {
 fn Peer.redirect_turns(edit self) {
   claim @is_valid() and @has_same_tokens(old self)
   claim @admissions() == (old self).admissions().filter(turn => (old self).would_admit(turn))
+  claim @has_same_place(old self) and @has_cleared_event() == (old self).has_cleared_event()
+  claim @turns_to_leave() == (old self).turns_to_leave()
+  claim if @arc() is none { @turns.size == @turns_to_leave() }
 
   for at, turn in take replace(edit @turns, Deque()).into_list() {
     spec done = (old @turns).items()[..at].filter(each => each is :admit(_))
 
-    invariant @has_same_place(old self)
+    invariant @has_same_place(old self) and @has_cleared_event() == (old self).has_cleared_event()
+    invariant @turns_to_leave() == (old @turns).items()[..at].count(each => each is :leave)
+    invariant if @arc() is none { @turns.size == @turns_to_leave() }
     invariant @admissions() == done.filter(each => (old self).would_admit(each))
 
     match take turn {
