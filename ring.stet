@@ -6,6 +6,7 @@
 pub module
 
 part parts/messages, parts/routing, parts/turns, parts/handover, parts/tokens, parts/tidy
+part parts/tickets
 
 import bytes { Bytes }
 import json { Json }
@@ -76,7 +77,8 @@ pub type Peer<Request: Owned, Cargo: Owned> {
 
 // Starts a new ring, in which this peer owns every key.
 pub fn Peer.start(take me: Node) -> Peer<Request, Cargo> {
-  claim result.is_valid() and result.is_tidy()
+  claim result.is_valid() and result.is_tidy() and result.is_sound()
+  claim every ticket: Ticket { result.balance(ticket) == 0 }
   claim every token: Token<Request> {
     result.count(token) == if token is :key(_) { 1 } else { 0 }
   }
@@ -87,7 +89,8 @@ pub fn Peer.start(take me: Node) -> Peer<Request, Cargo> {
 // Makes a peer that asks to join the ring of the peer at the address `contact`. The answer is the
 // event `joined` or `join_refused`.
 pub fn Peer.join(take me: Node, contact: Str) -> Peer<Request, Cargo> {
-  claim result.is_valid() and result.is_tidy()
+  claim result.is_valid() and result.is_tidy() and result.is_sound()
+  claim every ticket: Ticket { result.balance(ticket) == 0 }
   claim every token: Token<Request> { result.count(token) == 0 }
 
   var peer = Peer<Request, Cargo>.start(me)
@@ -103,6 +106,7 @@ pub fn Peer.leave(edit self) fails Problem {
   claim fails == not (old self).is_in_ring()
   claim if fails { identical(self, old self) }
   claim if (old self).is_valid() { @is_valid() and @has_same_tokens(old self) }
+  claim if (old self).is_sound() { @is_sound() and @balances_with(old self) }
 
   if not @is_in_ring() { fail :not_in_ring }
   if @departure is not :staying { return }
@@ -117,6 +121,7 @@ pub fn Peer.submit(edit self, key: Key, take request: Request) fails Problem {
   claim fails == not (old self).is_in_ring()
   claim if fails { identical(self, old self) }
   claim if (old self).is_valid() { @is_valid() }
+  claim if (old self).is_sound() { @is_sound() and @balances_with(old self) }
   claim if succeeds {
     every token: Token<Request> {
       added = if identical(token, :request(key, old request)) { 1 } else { 0 }
@@ -142,6 +147,7 @@ pub fn Peer.submit(edit self, key: Key, take request: Request) fails Problem {
 pub fn Peer.hand_over(edit self, take cargo: Cargo) fails Problem {
   claim if fails { identical(self, old self) }
   claim if (old self).is_valid() { @is_valid() and @has_same_tokens(old self) }
+  claim if (old self).is_sound() { @is_sound() and @balances_with(old self) }
 
   :packing(transfer) = copy @phase else fail :nothing_released
   @send(transfer.taker.address, :handover(transfer.predecessor, transfer.through, cargo))
@@ -162,6 +168,19 @@ pub fn Peer.receive(edit self, take message: Message<Request, Cargo>) fails Prob
     }
   }
 
+  claim every label: Label {
+    if succeeds and (old self).is_sound() and (old self).is_due(old message, label) {
+      @is_sound() and every ticket: Ticket {
+        @balance(ticket)
+            + (old self).label_of_answer(old message, label).balance(ticket)
+            + @label_of_finish(old self).balance(ticket)
+          == (old self).balance(ticket)
+            + (old message).holds(@me.address, ticket)
+            + label.balance(ticket)
+      }
+    }
+  }
+
   if not @expects(message) { fail :unexpected_message }
   @handle(message)
   @advance()
@@ -174,6 +193,12 @@ pub fn Peer.next_event(edit self) -> Event<Request, Cargo>? {
   claim every token: Token<Request> {
     taken = if result is some(event) { event.count(token) } else { 0 }
     @count(token) == (old self).count(token) - taken
+  }
+
+  claim if (old self).is_sound() { @is_sound() }
+  claim every ticket: Ticket {
+    taken = if result is some(event) { event.holds(ticket) } else { 0 }
+    @balance(ticket) == (old self).balance(ticket) - taken
   }
 
   @events.pop_front()

@@ -90,6 +90,13 @@ fn Peer.acquire(edit self, giver: Node, predecessor: Node, through: Key, take ca
 
   claim if (old self).is_tidy() { @is_tidy() }
   claim @phase is :settling and (old self).admissions().is_prefix_of(@admissions())
+  claim if (old self).is_sound() and (old self).is_due_arc(giver, predecessor, through) {
+    @has_sound_links() and every ticket: Ticket {
+      @balance(ticket) + (old self).label_after_arc(giver, predecessor, through).balance(ticket)
+        == (old self).balance(ticket)
+          + Handoff.of(giver, @me.address, predecessor, through).holds(ticket)
+    }
+  }
 
   @events.push_back(:acquired(Arc { after: predecessor.id, through }, giver, cargo))
   if @phase is :knocking {
@@ -99,10 +106,40 @@ fn Peer.acquire(edit self, giver: Node, predecessor: Node, through: Key, take ca
 
   @phase = :settling
   _ = @retire_incoming(predecessor)
+
+  // This peer now has what the label of a `relink` would hold, and hasn't sent one yet.
+  prove if (old self).is_sound() and (old self).is_due_arc(giver, predecessor, through) {
+    it = Handoff.of(giver, @me.address, predecessor, through)
+    every ticket: Ticket {
+      @balance(ticket) + Label.relink(it).holds(ticket) + ticket.among(:route(@me.address))
+        == (old self).balance(ticket) + it.holds(ticket)
+    }
+  }
+
   if predecessor == @me { @relink(predecessor) } else { @send(predecessor.address, :relink) }
+  @dispatch_waiting()
+}
+
+// Carries out the errands that got here ahead of their arc.
+fn Peer.dispatch_waiting(edit self) {
+  proved require @phase is :settling
+  claim identical(self, Peer {
+    ..old self,
+    turns: @turns,
+    events: @events,
+    outgoing: @outgoing,
+    waiting: @waiting,
+  })
+
+  claim @outgoing.node == old @outgoing.node and @waiting.is_empty()
+  claim if (old self).is_valid() { @is_valid() }
+  claim @has_same_tokens(old self) and @balances_with(old self)
+  claim (old self).admissions().is_prefix_of(@admissions())
+  claim @turns_to_leave() == (old self).turns_to_leave()
+  claim @has_cleared_event() == (old self).has_cleared_event()
+
   for errand in take replace(edit @waiting, []) {
     invariant @phase is :settling and (old self).admissions().is_prefix_of(@admissions())
-    invariant if (old self).is_tidy() { @is_tidy() }
 
     @dispatch(errand)
   }

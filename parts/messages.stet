@@ -64,6 +64,20 @@ fn Peer.handle(edit self, take message: Message<Request, Cargo>) {
   claim if (old self).is_tidy() { @is_tidy() }
   claim (old self).admissions().is_prefix_of(@admissions())
   claim if @phase is :packing(_) { (old self).phase is :packing(_) }
+  claim if @phase is :forwarding(_) or (old self).phase is :forwarding(_) {
+    @phase == (old self).phase
+  }
+
+  claim every label: Label {
+    if (old self).is_sound() and (old self).is_due(old message, label) {
+      @has_sound_links() and every ticket: Ticket {
+        @balance(ticket) + (old self).label_of_answer(old message, label).balance(ticket)
+          == (old self).balance(ticket)
+            + (old message).holds(@me.address, ticket)
+            + label.balance(ticket)
+      }
+    }
+  }
 
   Message { from, body } = take message
   match take body {

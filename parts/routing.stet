@@ -40,6 +40,12 @@ fn Peer.dispatch(edit self, take errand: Errand<Request>) {
 
   claim @has_same_place(old self) and @has_cleared_event() == (old self).has_cleared_event()
   claim @turns.items() == (old @turns).items() + (old self).turns_for(old errand)
+  claim if @transfer() is none { @forwarded == old @forwarded }
+  claim if @is_in_ring() {
+    every ticket: Ticket {
+      @balance(ticket) == (old self).balance(ticket) + (old errand).holds(ticket)
+    }
+  }
 
   match @hop(errand.key()) {
     :here => match take errand {

@@ -81,6 +81,7 @@ fn Peer.consider_leaver(edit self) {
 // Ends the change that's under way if it's done, and then starts the next one if it can.
 fn Peer.advance(edit self) {
   claim terminates
+  claim if (old self).is_sound() { @is_sound() and @balances_with(old self) }
   claim if (old self).is_tidy() { @is_tidy() }
   claim if (old self).is_valid() { @is_valid() and @has_same_tokens(old self) }
   claim if (old self).is_valid() { @keeps_order_of(old self) and @admits_oldest_of(old self) }
@@ -89,6 +90,7 @@ fn Peer.advance(edit self) {
   while @phase is :idle and @turns.pop_front() is some(turn) {
     invariant if (old self).is_valid() { @is_valid() and @has_same_tokens(old self) }
     invariant if (old self).is_tidy() { @is_tidy() }
+    invariant if (old self).is_sound() { @has_sound_links() and @balances_with(old self) }
     invariant if (old self).is_valid() {
       if @phase is :packing(_) {
         @keeps_order_of(old self) and @admits_oldest_of(old self)
@@ -156,6 +158,7 @@ fn Peer.redirect_turns(edit self) {
   claim @admissions() == (old self).admissions().filter(turn => (old self).would_admit(turn))
   claim @has_same_place(old self) and @has_cleared_event() == (old self).has_cleared_event()
   claim @turns_to_leave() == (old self).turns_to_leave()
+  claim if @is_in_ring() { @balances_with(old self) }
   claim if @arc() is none { @turns.size == @turns_to_leave() }
 
   for at, turn in take replace(edit @turns, Deque()).into_list() {
@@ -163,6 +166,13 @@ fn Peer.redirect_turns(edit self) {
 
     invariant @has_same_place(old self) and @has_cleared_event() == (old self).has_cleared_event()
     invariant @turns_to_leave() == (old @turns).items()[..at].count(each => each is :leave)
+    invariant if @is_in_ring() {
+      every ticket: Ticket {
+        @balance(ticket) + (old @turns).items()[at..].sum(each => each.holds(ticket))
+          == (old self).balance(ticket)
+      }
+    }
+
     invariant if @arc() is none { @turns.size == @turns_to_leave() }
     invariant @admissions() == done.filter(each => (old self).would_admit(each))
 

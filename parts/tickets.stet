@@ -1,0 +1,269 @@
+// Terms for the claims that nothing is sent to a peer that has exited. None of this is compiled.
+//
+// A peer *issues* a ticket for each thing that it still expects to hear, and whoever is going to
+// say it *holds* that ticket: another peer, or a message. Calls move tickets around, and make or
+// cancel them only in pairs, so in a whole ring as many are held as issued. A peer that has exited
+// issues none, so nobody holds one of its tickets, and there's nothing left to say to it.
+
+part of ring
+
+// Each Text is an address.
+internal spec type Ticket =
+  | admission(Text)  // This newcomer expects an arc or a refusal.
+  | reservation(Text)  // This peer has reserved its link, and expects its predecessor's arc.
+  | route(Text)  // This peer expects errands on a route, until that's closed.
+  | link(Text, Text)  // The first peer expects a grant from the second, or to be relinked from it.
+  | giving(Handoff)  // The giver expects the peer before the arc to close its route.
+  | taking(Text, Text, Key?)  // The same of a taker and its giver. It has a Handoff's other fields.
+  | relink(Text, Text)  // A label expects this message, from the first peer to the second.
+  | close(Text)  // A label expects this message, to this peer.
+  // Nobody issues this one. Each errand or request for a link holds one for the peer that it's
+  // going to, which then keeps it, and its sender is one short.
+  | traffic(Text)
+
+// Who takes part in a handover. `leaver` is the giver's identifier, unless this is a join.
+internal spec data Handoff { giver: Text, taker: Text, predecessor: Text, leaver: Key? }
+
+// A `relink` or a `close` doesn't say which handover it's part of. So a proof keeps a label for
+// each one that's on its way, and the label holds the tickets that depend on that.
+internal spec type Label =
+  | blank
+  | relink(Handoff)
+  | close_to_giver(Handoff)
+  | close_to_taker(Handoff)
+
+spec fn Handoff.of(giver: Node, taker: Text, predecessor: Node, through: Key) -> Handoff {
+  leaver: Key? = if through == giver.id { through } else { none }
+  Handoff { giver: giver.address, taker, predecessor: predecessor.address, leaver }
+}
+
+spec fn Peer.handoff(self, transfer: Transfer) -> Handoff {
+  Handoff.of(@me, transfer.taker.address, transfer.predecessor, transfer.through)
+}
+
+// The identifier of the leaver whose arc a settling peer has acquired, or none after its own join.
+spec fn Peer.leaver(self) -> Key? {
+  if @old_route.predecessor is some(node) and node.id != @me.id { node.id } else { none }
+}
+
+// Each function below counts the tickets that are equal to `ticket`.
+spec fn Ticket.among(self, other: Ticket) -> Int {
+  if self == other { 1 } else { 0 }
+}
+
+spec fn of_traffic(address: Text, count: Int, ticket: Ticket) -> Int {
+  if ticket == :traffic(address) { count } else { 0 }
+}
+
+spec fn of_newcomer(address: Text, ticket: Ticket) -> Int {
+  ticket.among(:admission(address)) + ticket.among(:route(address))
+}
+
+// What the last `close` of a handover brings to its taker, given the predecessor's successor.
+spec fn Handoff.for_taker(self, successor: Text, ticket: Ticket) -> Int {
+  ticket.among(:taking(@taker, @predecessor, @leaver))
+    + ticket.among(:link(@predecessor, successor))
+}
+
+// A newcomer's giver is its successor from then on.
+spec fn Handoff.for_giver(self, ticket: Ticket) -> Int {
+  if @leaver is none { ticket.among(:link(@taker, @giver)) } else { 0 }
+}
+
+internal spec fn Label.holds(self, ticket: Ticket) -> Int {
+  match self {
+    :blank => 0
+    :relink(it) => ticket.among(:giving(it)) + it.for_giver(ticket) + it.for_taker(it.giver, ticket)
+    :close_to_giver(it) =>
+      ticket.among(:giving(it)) + it.for_giver(ticket) + it.for_taker(it.taker, ticket)
+    :close_to_taker(it) => it.for_taker(it.taker, ticket)
+  }
+}
+
+internal spec fn Label.issues(self, ticket: Ticket) -> Int {
+  match self {
+    :blank => 0
+    :relink(it) => ticket.among(:relink(it.taker, it.predecessor))
+    :close_to_giver(it) => ticket.among(:close(it.giver))
+    :close_to_taker(it) => ticket.among(:close(it.taker))
+  }
+}
+
+internal spec fn Label.balance(self, ticket: Ticket) -> Int { @holds(ticket) - @issues(ticket) }
+
+spec fn Errand.holds(self, ticket: Ticket) -> Int {
+  if self is :join(newcomer) { of_newcomer(newcomer.address, ticket) } else { 0 }
+}
+
+spec fn Turn.holds(self, ticket: Ticket) -> Int {
+  if self is :admit(newcomer) { of_newcomer(newcomer.address, ticket) } else { 0 }
+}
+
+// For a message that's on its way to the address `to`.
+internal spec fn Message.holds(self, to: Text, ticket: Ticket) -> Int {
+  from = @from.address
+  match @body {
+    :knock => of_newcomer(from, ticket)
+    :refuse(_) => of_newcomer(to, ticket)
+    :route(errand) | :straggler(errand) => errand.holds(ticket) + ticket.among(:traffic(to))
+    :reserve => ticket.among(:traffic(to))
+    :grant => ticket.among(:link(to, from)) + ticket.among(:reservation(from))
+    :handover(predecessor, through, _) => Handoff.of(@from, to, predecessor, through).holds(ticket)
+    :relink => ticket.among(:relink(from, to)) + ticket.among(:route(from))
+    :close(total) =>
+      ticket.among(:close(to)) + ticket.among(:route(to)) - of_traffic(to, total, ticket)
+  }
+}
+
+// For the message that has the arc.
+spec fn Handoff.holds(self, ticket: Ticket) -> Int {
+  ticket.among(:giving(self)) + ticket.among(:link(@predecessor, @giver)) + match @leaver {
+    some(_) => ticket.among(:reservation(@taker))
+    none => ticket.among(:admission(@taker)) + ticket.among(:route(@giver))
+  }
+}
+
+internal spec fn Event.holds(self, ticket: Ticket) -> Int {
+  if self is :send(to, message) { message.holds(to, ticket) } else { 0 }
+}
+
+internal spec fn Peer.issues(self, ticket: Ticket) -> Int {
+  me = @me.address
+  if @phase is :gone { return 0 }
+  if @phase is :knocking { return of_newcomer(me, ticket) }
+
+  is_open = @old_route.total is none
+  incoming = if @has_released_all() { 0 } else { ticket.among(:route(me)) }
+  outgoing = if @departure is :granted {
+    0
+  } else {
+    ticket.among(:link(me, @outgoing.node.address))
+  }
+
+  incoming + outgoing + match @phase {
+    :reserved_for_predecessor => ticket.among(:reservation(me))
+    :packing(_) => ticket.among(:route(me))
+    :forwarding(transfer) if is_open =>
+      ticket.among(:route(me)) + ticket.among(:giving(@handoff(transfer)))
+    :settling if is_open =>
+      ticket.among(:route(me)) + ticket.among(:taking(me, @incoming.node.address, @leaver()))
+    else => 0
+  }
+}
+
+// What a peer holds for its links and its handover.
+spec fn Peer.holds_for_links(self, ticket: Ticket) -> Int {
+  me = @me.address
+  heard = of_traffic(me, @incoming.count + @old_route.arrived - (@old_route.total else 0), ticket)
+  if not @is_in_ring() { return heard }
+
+  next = @outgoing.node.address
+  outgoing = ticket.among(:route(next)) - of_traffic(next, @outgoing.count, ticket)
+  has_grant = @departure is :granted and not (@phase is :forwarding(_) and @has_released_all())
+  grant = if has_grant { ticket.among(:reservation(next)) } else { 0 }
+  is_closed = @old_route.total is not none
+  incoming = ticket.among(:link(@incoming.node.address, me))
+  heard + outgoing + grant + match @phase {
+    :idle | :reserved_for_self => incoming
+    :settling if is_closed => incoming
+    :packing(transfer) => {
+      it = @handoff(transfer)
+      join = if it.leaver is none {
+        of_newcomer(it.taker, ticket) + ticket.among(:route(me))
+      } else {
+        0
+      }
+
+      join + ticket.among(:link(it.predecessor, me)) - of_traffic(it.taker, @forwarded, ticket)
+    }
+    :forwarding(transfer) => {
+      it = @handoff(transfer)
+      join = if it.leaver is none { ticket.among(:route(it.taker)) } else { 0 }
+      closed = if is_closed { it.for_giver(ticket) + it.for_taker(it.taker, ticket) } else { 0 }
+      join + closed - of_traffic(it.taker, @forwarded, ticket)
+    }
+    else => 0
+  }
+}
+
+internal spec fn Peer.holds(self, ticket: Ticket) -> Int {
+  @holds_for_links(ticket)
+    + @turns.items().sum(turn => turn.holds(ticket))
+    + @waiting.sum(errand => errand.holds(ticket))
+    + @events.items().sum(event => event.holds(ticket))
+}
+
+internal spec fn Peer.balance(self, ticket: Ticket) -> Int { @holds(ticket) - @issues(ticket) }
+
+// A peer's fields agree with each other. That stays true while it only gets messages that are due.
+internal spec fn Peer.is_sound(self) -> Bool { @is_tidy() and @has_sound_links() }
+
+spec fn Peer.has_sound_links(self) -> Bool {
+  @incoming.count >= 0
+    and @old_route.arrived >= 0
+    and (@phase is not :knocking or @incoming.node == @me)
+    and (@is_draining() or @old_route.total is none)
+    and match @transfer() {
+      some(transfer) => transfer.taker
+        == if @has_released_all() { @outgoing.node } else { @incoming.node }
+      none => @forwarded == 0
+    }
+}
+
+// Whether this peer has issued the tickets that it needs to cancel for this message and its label.
+internal spec fn Peer.is_due(self, message: Message<Request, Cargo>, label: Label) -> Bool {
+  me = @me.address
+  match (message.body, label) {
+    (:handover(predecessor, through, _), :blank) => @is_due_arc(message.from, predecessor, through)
+    (:relink, :relink(it)) => it.taker == message.from.address
+      and it.predecessor == me
+      and @issues(:link(me, it.giver)) > 0
+      and (it.giver != me or @issues(:giving(it)) > 0)
+    (:close(_), :close_to_giver(it)) => it.giver == me and @issues(:giving(it)) > 0
+    (:close(_), :close_to_taker(it)) =>
+      it.taker == me and @issues(:taking(me, it.predecessor, it.leaver)) > 0
+    (:relink | :close(_), _) => false
+    else => label is :blank
+  }
+}
+
+spec fn Peer.is_due_arc(self, giver: Node, predecessor: Node, through: Key) -> Bool {
+  me = @me.address
+  giver.address != me
+    and (through != giver.id or @issues(:reservation(me)) > 0)
+    and (predecessor != @me or @issues(:link(me, giver.address)) > 0)
+}
+
+// The label of the `relink` or the `close` that this peer sends in answer to a message.
+internal spec fn Peer.label_of_answer(
+  self,
+  message: Message<Request, Cargo>,
+  label: Label,
+) -> Label {
+  match (message.body, label) {
+    (:handover(predecessor, through, _), _) => @label_after_arc(message.from, predecessor, through)
+    (:relink, :relink(it)) if @outgoing.node != @me => :close_to_giver(it)
+    else => :blank
+  }
+}
+
+spec fn Peer.label_after_arc(self, giver: Node, predecessor: Node, through: Key) -> Label {
+  it = Handoff.of(giver, @me.address, predecessor, through)
+  if predecessor == @me { :close_to_giver(it) } else { :relink(it) }
+}
+
+// The label of the `close` that this peer has sent if it has finished giving an arc since then.
+internal spec fn Peer.label_of_finish(self, was: Peer<Request, Cargo>) -> Label {
+  if was.phase is :forwarding(transfer) and @phase is not :forwarding(_) {
+    :close_to_taker(was.handoff(transfer))
+  } else {
+    :blank
+  }
+}
+
+// Whether no ticket has been made or lost since then.
+internal spec fn Peer.balances_with(self, was: Peer<Request, Cargo>) -> Bool {
+  every ticket: Ticket {
+    @balance(ticket) + @label_of_finish(was).balance(ticket) == was.balance(ticket)
+  }
+}
