@@ -1,7 +1,9 @@
 // Proves rules about a whole ring, of any size. It has no "pub module" line, so the package's users
 // can't import it.
 
-import ./ring { Key, Message, Node, Peer, Token }
+part proofs/network
+
+import ./ring { Key, Label, Message, Node, Peer, Ticket, Token, no_item_is_above_the_sum }
 
 // Some peers and the network between them. Its methods may be called in any order, so messages may
 // be delayed, reordered or offered to the wrong peer. They aren't lost, repeated or made up.

@@ -6,7 +6,7 @@
 pub module
 
 part parts/messages, parts/routing, parts/turns, parts/handover, parts/tokens, parts/tidy
-part parts/tickets
+part parts/tickets, parts/lemmas
 
 import bytes { Bytes }
 import json { Json }
@@ -72,7 +72,7 @@ pub type Peer<Request: Owned, Cargo: Owned> {
   }
   // There's no way back into the ring.
   claim every pub method {
-    if (old self).phase is :gone { @phase is :gone }
+    if not (old self).is_running() { not @is_running() }
   }
 
 // Starts a new ring, in which this peer owns every key.
@@ -159,7 +159,7 @@ pub fn Peer.hand_over(edit self, take cargo: Cargo) fails Problem {
 pub fn Peer.receive(edit self, take message: Message<Request, Cargo>) fails Problem {
   claim terminates
   claim if fails { identical(self, old self) }
-  claim if (old message).is_knock() { never fails }
+  claim if (old message).is_knock() { never fails } else if not (old self).is_running() { fails }
   claim if (old self).is_valid() { @is_valid() }
   claim if (old self).is_valid() { @keeps_order_of(old self) and @admits_oldest_of(old self) }
   claim if succeeds and (old self).is_valid() {

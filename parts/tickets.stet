@@ -101,6 +101,8 @@ spec fn Turn.holds(self, ticket: Ticket) -> Int {
 
 // For a message that's on its way to the address `to`.
 internal spec fn Message.holds(self, to: Text, ticket: Ticket) -> Int {
+  claim if ticket is not :traffic(_) { result >= 0 }
+
   from = @from.address
   match @body {
     :knock => of_newcomer(from, ticket)
@@ -128,6 +130,9 @@ internal spec fn Event.holds(self, ticket: Ticket) -> Int {
 }
 
 internal spec fn Peer.issues(self, ticket: Ticket) -> Int {
+  claim result >= 0
+  claim if result > 0 { @is_running() and ticket.issuer() == @me.address }
+
   me = @me.address
   if @phase is :gone { return 0 }
   if @phase is :knocking { return of_newcomer(me, ticket) }
@@ -153,6 +158,8 @@ internal spec fn Peer.issues(self, ticket: Ticket) -> Int {
 
 // What a peer holds for its links and its handover.
 spec fn Peer.holds_for_links(self, ticket: Ticket) -> Int {
+  claim if ticket is not :traffic(_) { result >= 0 }
+
   me = @me.address
   heard = of_traffic(me, @incoming.count + @old_route.arrived - (@old_route.total else 0), ticket)
   if not @is_in_ring() { return heard }
@@ -187,6 +194,8 @@ spec fn Peer.holds_for_links(self, ticket: Ticket) -> Int {
 }
 
 internal spec fn Peer.holds(self, ticket: Ticket) -> Int {
+  claim if ticket is not :traffic(_) { result >= 0 }
+
   @holds_for_links(ticket)
     + @turns.items().sum(turn => turn.holds(ticket))
     + @waiting.sum(errand => errand.holds(ticket))
@@ -229,7 +238,7 @@ internal spec fn Peer.is_due(self, message: Message<Request, Cargo>, label: Labe
 
 spec fn Peer.is_due_arc(self, giver: Node, predecessor: Node, through: Key) -> Bool {
   me = @me.address
-  giver.address != me
+  (giver.address != me or @issues(:giving(Handoff.of(giver, me, predecessor, through))) > 0)
     and (through != giver.id or @issues(:reservation(me)) > 0)
     and (predecessor != @me or @issues(:link(me, giver.address)) > 0)
 }

@@ -1,0 +1,129 @@
+// What proofs/network.stet needs to know about one peer's tickets. None of this is compiled.
+
+part of ring
+
+// Whether the peer is joining or in the ring, and so has to keep its address.
+internal fn Peer.runs_at(self, address: Str) -> Bool {
+  @phase is not :gone and @me.address == address
+}
+
+internal spec fn Peer.is_running(self) -> Bool { @phase is not :gone }
+
+internal spec fn Peer.unread_events(self) -> [Event<Request, Cargo>] { @events.items() }
+
+// Whether the peer names this address as a next hop, or has a message for it that isn't a knock.
+internal spec fn Peer.routes_to(self, address: Text) -> Bool {
+  (@successor() is some(node) and node.address == address)
+    or (any key: Key {
+      @next_hop(key) is some(:successor(node) | :handover(node)) and node.address == address
+    })
+    or (any event in @events.items() {
+      event is :send(to, message) and to == address and not message.is_knock()
+    })
+}
+
+// The address of the peer that issues a ticket, if a peer does.
+internal spec fn Ticket.issuer(self) -> Text? {
+  match self {
+    :admission(address) | :reservation(address) | :route(address) => address
+    :link(address, _) | :taking(address, _, _) => address
+    :giving(it) => it.giver
+    :relink(_, _) | :close(_) | :traffic(_) => none
+  }
+}
+
+// The ticket that a message's label issues, if it needs a label.
+internal spec fn Message.ticket_of_label(self, to: Text) -> Ticket? {
+  claim if result is some(ticket) {
+    @holds(to, ticket) > 0 and ticket is :relink(_, _) | :close(_)
+  }
+
+  match @body {
+    :relink => :relink(@from.address, to)
+    :close(_) => :close(to)
+    else => none
+  }
+}
+
+internal spec fn Label.is_for<Request: Owned, Cargo: Owned>(
+  self,
+  to: Text,
+  message: Message<Request, Cargo>,
+) -> Bool {
+  message.ticket_of_label(to) is some(ticket) and @issues(ticket) > 0
+}
+
+// A ticket that a message holds, and that shows that its receiver still expects it.
+internal spec fn Message.ticket_of_receiver(self, to: Text) -> Ticket? {
+  claim (result is none) == @is_knock()
+  claim if result is some(ticket) {
+    @holds(to, ticket) > 0
+      and (ticket.issuer() == to or ticket == :traffic(to) or ticket == :relink(@from.address, to))
+  }
+
+  match @body {
+    :knock => none
+    :refuse(_) => :admission(to)
+    :route(_) | :straggler(_) | :reserve => :traffic(to)
+    :grant => :link(to, @from.address)
+    :handover(_, through, _) => if through == @from.id { :reservation(to) } else { :admission(to) }
+    :relink => :relink(@from.address, to)
+    :close(_) => :route(to)
+  }
+}
+
+internal proof fn Peer.is_due_what_it_issued(self, message: Message<Request, Cargo>, label: Label) {
+  spec me = @me.address
+
+  require if message.ticket_of_label(me) is none {
+    label is :blank
+  } else {
+    label.is_for(me, message)
+  }
+
+  require every ticket: Ticket {
+    if @is_running()
+        and ticket.issuer() == me
+        and message.holds(me, ticket) + label.holds(ticket) > 0 {
+      @issues(ticket) > 0
+    }
+  }
+
+  claim if @is_running() or message.is_knock() { @is_due(message, label) }
+}
+
+// A peer is only short of traffic to an address while it holds a route there.
+internal proof fn Peer.counts_its_traffic(self, address: Text) {
+  require @is_sound() and @holds(:route(address)) <= 0 and not @runs_at(address)
+  claim @holds(:traffic(address)) >= 0
+  claim every event in @events.items() {
+    @holds(:traffic(address)) >= event.holds(:traffic(address))
+  }
+
+  no_item_is_above_the_sum(@events.items(), event => event.holds(:route(address)))
+  no_item_is_above_the_sum(@events.items(), event => event.holds(:traffic(address)))
+}
+
+internal proof fn Peer.holds_its_events(self, event: Event<Request, Cargo>) {
+  require @events.items().has(event)
+  claim every ticket: Ticket {
+    if ticket is not :traffic(_) { @holds(ticket) >= event.holds(ticket) }
+  } by {
+    no_item_is_above_the_sum(@events.items(), each => each.holds(ticket))
+  }
+}
+
+internal proof fn Peer.holds_its_routes(self, address: Text) {
+  require @is_sound() and @holds(:route(address)) <= 0
+  require every event in @events.items() {
+    if event is :send(to, message) and to == address { message.is_knock() }
+  }
+
+  claim not @routes_to(address)
+}
+
+internal proof fn no_item_is_above_the_sum<T: Exact>(items: [T], f: fn(T) -> Int) {
+  require every item in items { f(item) >= 0 }
+  claim items.sum(f) >= 0
+  claim every item in items { f(item) <= items.sum(f) }
+}

@@ -1,0 +1,212 @@
+// Proves the rules that depend on each message reaching the peer that it was sent to.
+
+part of proved
+
+pub data Envelope { to: Text, message: Message<Int, Int> }
+
+// Some peers, and a network that carries each message to its address once, in any order. The
+// methods may be called in any order. An address may be used again once its peer has exited.
+pub type Network {
+  peers: List<Peer<Int, Int>>,
+  wire: List<Envelope> = [],
+  labels: ProofOnly<List<Label>> = proof_only([]),
+}
+  claim every peer in @peers { peer.is_sound() }
+  claim has_distinct_addresses(@peers)
+  claim every ticket: Ticket { balance(@peers, @wire, @labels, ticket) == 0 }
+
+// What a Network's user may not do.
+pub type Misuse = address_in_use | wrong_peer
+
+spec fn has_distinct_addresses(peers: [Peer<Int, Int>]) -> Bool {
+  every a in 0..peers.size {
+    every b in 0..peers.size {
+      a == b or not (peers[a].is_running() and peers[b].runs_at(peers[a].me.address))
+    }
+  }
+}
+
+spec fn balance(peers: [Peer<Int, Int>], wire: [Envelope], labels: [Label], ticket: Ticket) -> Int {
+  peers.sum(peer => peer.balance(ticket))
+    + wire.sum(envelope => envelope.message.holds(envelope.to, ticket))
+    + labels.sum(label => label.balance(ticket))
+}
+
+pub fn Network.start(founder: Node) -> Network { Network { peers: [Peer.start(founder)] } }
+
+pub fn Network.join(edit self, newcomer: Node, contact: Str) {
+  if @peers.any(peer => peer.runs_at(newcomer.address)) { fail Misuse.address_in_use }
+  @peers.push(Peer.join(newcomer, contact))
+}
+
+pub fn Network.leave(edit self, at: Size) {
+  require at < @peers.size
+
+  spec was = @peers[at]
+  @peers[at].leave()
+  @labels = proof_only(@labels + [@peers[at].label_of_finish(was)])
+}
+
+pub fn Network.hand_over(edit self, at: Size, cargo: Int) { @peers[at].hand_over(cargo) }
+
+pub fn Network.submit(edit self, at: Size, key: Key, request: Int) {
+  @peers[at].submit(key, request)
+}
+
+pub fn Network.handle_event(edit self, at: Size) {
+  if @peers[at].next_event() is some(:send(to, message)) { @wire.push(Envelope { to, message }) }
+}
+
+// A message that's refused stays on the wire. A newcomer's first one may reach a peer that has
+// been cleared, and hasn't exited yet.
+pub fn Network.carry(edit self, position: Size, to: Size) {
+  if @peers[to].me.address != @wire[position].to { fail Misuse.wrong_peer }
+
+  spec address = @wire[position].to
+  spec message = @wire[position].message
+  spec was = @peers[to]
+  spec found = @labels.find_where(label => label.is_for(address, message))
+  spec label = if found is some(at) { @labels[at] } else { Label.blank }
+  spec others = if found is some(at) { @labels.without(at) } else { @labels }
+  proof every_message_is_due(self, position, to, label)
+  prove every ticket: Ticket {
+    others.sum(each => each.balance(ticket)) + label.balance(ticket)
+      == @labels.sum(each => each.balance(ticket))
+  }
+
+  @peers[to].receive(@wire[position].message)
+  _ = @wire.remove(position)
+  @labels =
+    proof_only(others + [was.label_of_answer(message, label), @peers[to].label_of_finish(was)])
+}
+
+// Once a peer is cleared, and until another takes its address, nothing is on its way there, except
+// a newcomer's first message. No other peer has it as its successor, or would send a request to it.
+// The same goes for a newcomer that was refused.
+pub proof fn nothing_can_be_routed_to_a_cleared_peer(network: Network, address: Text) {
+  require every peer in network.peers { not peer.runs_at(address) }
+  claim every envelope in network.wire { envelope.to != address or envelope.message.is_knock() }
+  claim every peer in network.peers { not peer.routes_to(address) }
+
+  // None of its tickets are issued, so none are held.
+  prove every ticket: Ticket {
+    if ticket.issuer() == address { not network.holds(ticket) }
+  } by {
+    a_held_ticket_is_issued(network, ticket)
+  }
+
+  // Only the holder of a route can be short of traffic. So nobody is, and then nobody has any.
+  traffic = Ticket.traffic(address)
+  prove not network.holds(:route(address))
+  prove every peer in network.peers { peer.holds(traffic) >= 0 } by {
+    peer.counts_its_traffic(address)
+  }
+
+  prove not network.holds(traffic) by { nobody_holds(network, traffic) }
+
+  prove every envelope in network.wire {
+    if envelope.to == address { envelope.message.is_knock() }
+  } by {
+    only_a_knock_needs_no_ticket(network, address, envelope.message)
+  }
+
+  prove every peer in network.peers {
+    every event in peer.unread_events() {
+      if event is :send(to, message) and to == address { message.is_knock() }
+    }
+  } by {
+    peer.holds_its_events(event)
+    peer.counts_its_traffic(address)
+    if event is :send(to, message) and to == address {
+      only_a_knock_needs_no_ticket(network, address, message)
+    }
+  }
+
+  prove every peer in network.peers { not peer.routes_to(address) } by {
+    peer.holds_its_routes(address)
+  }
+}
+
+spec fn Network.holds(self, ticket: Ticket) -> Bool {
+  (any peer in @peers { peer.holds(ticket) > 0 })
+    or (any envelope in @wire { envelope.message.holds(envelope.to, ticket) > 0 })
+    or (any label in @labels { label.holds(ticket) > 0 })
+}
+
+spec fn Network.issues(self, ticket: Ticket) -> Bool {
+  (any peer in @peers { peer.issues(ticket) > 0 })
+    or (any label in @labels { label.issues(ticket) > 0 })
+}
+
+// If nobody issues a ticket or is short of it, nobody has one.
+proof fn nobody_holds(network: Network, ticket: Ticket) {
+  require not network.issues(ticket)
+  require every peer in network.peers { peer.holds(ticket) >= 0 }
+  require every envelope in network.wire { envelope.message.holds(envelope.to, ticket) >= 0 }
+  claim not network.holds(ticket)
+
+  prove balance(network.peers, network.wire, network.labels, ticket) == 0
+
+  no_item_is_above_the_sum(network.peers, peer => peer.balance(ticket))
+  no_item_is_above_the_sum(network.wire, envelope => envelope.message.holds(envelope.to, ticket))
+  no_item_is_above_the_sum(network.labels, label => label.balance(ticket))
+}
+
+proof fn a_held_ticket_is_issued(network: Network, ticket: Ticket) {
+  require ticket is not :traffic(_)
+  claim if network.holds(ticket) { network.issues(ticket) }
+
+  if not network.issues(ticket) { nobody_holds(network, ticket) }
+}
+
+proof fn only_a_knock_needs_no_ticket(network: Network, to: Text, message: Message<Int, Int>) {
+  require every ticket: Ticket {
+    if message.holds(to, ticket) > 0 and (ticket is not :traffic(_) or ticket == :traffic(to)) {
+      network.holds(ticket)
+    }
+  }
+
+  require every ticket: Ticket {
+    if ticket.issuer() == to { not network.holds(ticket) }
+  }
+
+  require not network.holds(:traffic(to))
+  claim message.is_knock()
+
+  if message.ticket_of_receiver(to) is some(ticket) {
+    prove network.holds(ticket)
+    if ticket is :relink(_, _) {
+      a_held_ticket_is_issued(network, ticket)
+      prove every label in network.labels {
+        if label.issues(ticket) > 0 { label is :relink(it) and network.holds(:link(to, it.giver)) }
+      }
+    }
+  }
+}
+
+proof fn every_message_is_due(network: Network, position: Size, to: Size, label: Label) {
+  require position < network.wire.size and to < network.peers.size
+
+  spec peer = network.peers[to]
+  spec message = network.wire[position].message
+  spec address = network.wire[position].to
+
+  require peer.me.address == address
+  require label == (network.labels.first_where(each => each.is_for(address, message)) else :blank)
+
+  claim if peer.is_running() or message.is_knock() { peer.is_due(message, label) }
+
+  if message.ticket_of_label(address) is some(ticket) { a_held_ticket_is_issued(network, ticket) }
+
+  prove every ticket: Ticket {
+    if peer.is_running()
+        and ticket.issuer() == address
+        and message.holds(address, ticket) + label.holds(ticket) > 0 {
+      peer.issues(ticket) > 0
+    }
+  } by {
+    a_held_ticket_is_issued(network, ticket)
+  }
+
+  peer.is_due_what_it_issued(message, label)
+}
