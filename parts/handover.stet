@@ -154,6 +154,19 @@ fn Peer.can_relink(self) -> Bool {
 
 // Switches to a new successor, and closes the route to the old one.
 fn Peer.relink(edit self, take successor: Node) {
+  spec me = (old self).me.address
+  spec from = (old self).outgoing.node.address
+  spec to = (old successor).address
+  claim if @is_in_ring() and @departure is not :granted and old @outgoing.node != @me {
+    every ticket: Ticket {
+      @balance(ticket) + ticket.among(:link(me, to))
+        == (old self).balance(ticket)
+          + ticket.among(:link(me, from))
+          + ticket.among(:route(to))
+          + ticket.among(:close(from))
+    }
+  }
+
   Link { node, count } = replace(edit @outgoing, Link { node: successor })
   if node == @me { @old_route.total = count } else { @send(node.address, :close(count)) }
 

@@ -28,7 +28,7 @@ internal spec fn Ticket.issuer(self) -> Text? {
     :admission(address) | :reservation(address) | :route(address) => address
     :link(address, _) | :taking(address, _, _) => address
     :giving(it) => it.giver
-    :relink(_, _) | :close(_) | :traffic(_) => none
+    :relink(_, _) | :close(_) | :traffic(_) | :identifier(_) => none
   }
 }
 
@@ -107,7 +107,7 @@ internal proof fn Peer.counts_its_traffic(self, address: Text) {
 internal proof fn Peer.holds_its_events(self, event: Event<Request, Cargo>) {
   require @events.items().has(event)
   claim every ticket: Ticket {
-    if ticket is not :traffic(_) { @holds(ticket) >= event.holds(ticket) }
+    if not ticket.can_be_owed() { @holds(ticket) >= event.holds(ticket) }
   } by {
     no_item_is_above_the_sum(@events.items(), each => each.holds(ticket))
   }
@@ -120,6 +120,15 @@ internal proof fn Peer.holds_its_routes(self, address: Text) {
   }
 
   claim not @routes_to(address)
+}
+
+// Whoever is short of an identifier has that key, and a member has one or the other for its own.
+internal proof fn Peer.answers_for_its_id(self, id: Key) {
+  require @is_sound()
+  claim @count(:key(id)) + @balance(:identifier(id))
+    >= if @is_in_ring() and @me.id == id { 1 } else { 0 }
+
+  sum_le(@events.items(), event => -event.holds(:identifier(id)), event => event.count(:key(id)))
 }
 
 internal proof fn no_item_is_above_the_sum<T: Exact>(items: [T], f: fn(T) -> Int) {

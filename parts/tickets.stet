@@ -20,6 +20,12 @@ internal spec type Ticket =
   // Nobody issues this one. Each errand or request for a link holds one for the peer that it's
   // going to, which then keeps it, and its sender is one short.
   | traffic(Text)
+  // Nor this one. A leaver that has sent its arc keeps its identifier, and whoever has that arc is
+  // one short until it hears that the leaver is cleared.
+  | identifier(Key)
+
+// Whether a holder can be short of this kind of ticket.
+internal spec fn Ticket.can_be_owed(self) -> Bool { self is :traffic(_) | :identifier(_) }
 
 // Who takes part in a handover. `leaver` is the giver's identifier, unless this is a join.
 internal spec data Handoff { giver: Text, taker: Text, predecessor: Text, leaver: Key? }
@@ -59,6 +65,10 @@ spec fn of_newcomer(address: Text, ticket: Ticket) -> Int {
   ticket.among(:admission(address)) + ticket.among(:route(address))
 }
 
+spec fn of_leaver(leaver: Key?, ticket: Ticket) -> Int {
+  if leaver is some(id) { ticket.among(:identifier(id)) } else { 0 }
+}
+
 // What the last `close` of a handover brings to its taker, given the predecessor's successor.
 spec fn Handoff.for_taker(self, successor: Text, ticket: Ticket) -> Int {
   ticket.among(:taking(@taker, @predecessor, @leaver))
@@ -76,7 +86,7 @@ internal spec fn Label.holds(self, ticket: Ticket) -> Int {
     :relink(it) => ticket.among(:giving(it)) + it.for_giver(ticket) + it.for_taker(it.giver, ticket)
     :close_to_giver(it) =>
       ticket.among(:giving(it)) + it.for_giver(ticket) + it.for_taker(it.taker, ticket)
-    :close_to_taker(it) => it.for_taker(it.taker, ticket)
+    :close_to_taker(it) => it.for_taker(it.taker, ticket) + of_leaver(it.leaver, ticket)
   }
 }
 
@@ -101,7 +111,7 @@ spec fn Turn.holds(self, ticket: Ticket) -> Int {
 
 // For a message that's on its way to the address `to`.
 internal spec fn Message.holds(self, to: Text, ticket: Ticket) -> Int {
-  claim if ticket is not :traffic(_) { result >= 0 }
+  claim if not ticket.can_be_owed() { result >= 0 }
 
   from = @from.address
   match @body {
@@ -120,7 +130,7 @@ internal spec fn Message.holds(self, to: Text, ticket: Ticket) -> Int {
 // For the message that has the arc.
 spec fn Handoff.holds(self, ticket: Ticket) -> Int {
   ticket.among(:giving(self)) + ticket.among(:link(@predecessor, @giver)) + match @leaver {
-    some(_) => ticket.among(:reservation(@taker))
+    some(id) => ticket.among(:reservation(@taker)) - ticket.among(:identifier(id))
     none => ticket.among(:admission(@taker)) + ticket.among(:route(@giver))
   }
 }
@@ -158,7 +168,7 @@ internal spec fn Peer.issues(self, ticket: Ticket) -> Int {
 
 // What a peer holds for its links and its handover.
 spec fn Peer.holds_for_links(self, ticket: Ticket) -> Int {
-  claim if ticket is not :traffic(_) { result >= 0 }
+  claim if not ticket.can_be_owed() { result >= 0 }
 
   me = @me.address
   heard = of_traffic(me, @incoming.count + @old_route.arrived - (@old_route.total else 0), ticket)
@@ -172,7 +182,7 @@ spec fn Peer.holds_for_links(self, ticket: Ticket) -> Int {
   incoming = ticket.among(:link(@incoming.node.address, me))
   heard + outgoing + grant + match @phase {
     :idle | :reserved_for_self => incoming
-    :settling if is_closed => incoming
+    :settling => if is_closed { incoming } else { -of_leaver(@leaver(), ticket) }
     :packing(transfer) => {
       it = @handoff(transfer)
       join = if it.leaver is none {
@@ -187,14 +197,14 @@ spec fn Peer.holds_for_links(self, ticket: Ticket) -> Int {
       it = @handoff(transfer)
       join = if it.leaver is none { ticket.among(:route(it.taker)) } else { 0 }
       closed = if is_closed { it.for_giver(ticket) + it.for_taker(it.taker, ticket) } else { 0 }
-      join + closed - of_traffic(it.taker, @forwarded, ticket)
+      join + closed + of_leaver(it.leaver, ticket) - of_traffic(it.taker, @forwarded, ticket)
     }
     else => 0
   }
 }
 
 internal spec fn Peer.holds(self, ticket: Ticket) -> Int {
-  claim if ticket is not :traffic(_) { result >= 0 }
+  claim if not ticket.can_be_owed() { result >= 0 }
 
   @holds_for_links(ticket)
     + @turns.items().sum(turn => turn.holds(ticket))
@@ -211,6 +221,7 @@ spec fn Peer.has_sound_links(self) -> Bool {
   @incoming.count >= 0
     and @old_route.arrived >= 0
     and (@phase is not :knocking or @incoming.node == @me)
+    and (@phase is not :settling or @owns(@leaver() else @me.id))
     and (@is_draining() or @old_route.total is none)
     and match @transfer() {
       some(transfer) => transfer.taker

@@ -14,6 +14,7 @@ pub type Network {
   claim every peer in @peers { peer.is_sound() }
   claim has_distinct_addresses(@peers)
   claim every ticket: Ticket { balance(@peers, @wire, @labels, ticket) == 0 }
+  claim every key: Key { places_of(@peers, @wire, key) == 1 }
 
 // What a Network's user may not do.
 pub type Misuse = address_in_use | wrong_peer
@@ -30,6 +31,10 @@ spec fn balance(peers: [Peer<Int, Int>], wire: [Envelope], labels: [Label], tick
   peers.sum(peer => peer.balance(ticket))
     + wire.sum(envelope => envelope.message.holds(envelope.to, ticket))
     + labels.sum(label => label.balance(ticket))
+}
+
+spec fn places_of(peers: [Peer<Int, Int>], wire: [Envelope], key: Key) -> Int {
+  peers.sum(peer => peer.count(:key(key))) + wire.sum(envelope => envelope.message.count(:key(key)))
 }
 
 pub fn Network.start(founder: Node) -> Network { Network { peers: [Peer.start(founder)] } }
@@ -127,6 +132,49 @@ pub proof fn nothing_can_be_routed_to_a_cleared_peer(network: Network, address: 
   }
 }
 
+// A leaver is a member until it's cleared, even after it has released its arc.
+pub proof fn no_two_members_share_an_id(network: Network, a: Size, b: Size) {
+  require a < b < network.peers.size
+  require network.peers[a].is_in_ring() and network.peers[b].is_in_ring()
+  claim network.peers[a].me.id != network.peers[b].me.id
+
+  // That key's places and its tickets add up to one. No part of the sum is negative, and each
+  // member with that identifier adds at least one.
+  peers = network.peers
+  id = peers[a].me.id
+  ticket = Ticket.identifier(id)
+  prove places_of(peers, network.wire, id) == 1
+  prove balance(peers, network.wire, network.labels, ticket) == 0
+  prove network.labels.sum(label => label.balance(ticket)) >= 0
+  sum_le(
+    network.wire,
+    envelope => -envelope.message.holds(envelope.to, ticket),
+    envelope => envelope.message.count(:key(id)),
+  )
+
+  shares_add_up(peers, id)
+  prove every peer in peers {
+    share_of(peer, id) >= if peer.is_in_ring() and peer.me.id == id { 1 } else { 0 }
+  } by {
+    peer.answers_for_its_id(id)
+  }
+
+  sum_without(peers, b, peer => share_of(peer, id))
+  no_item_is_above_the_sum(peers.without(b), peer => share_of(peer, id))
+  prove share_of(peers.without(b)[a], id) >= 1
+}
+
+spec fn share_of(peer: Peer<Int, Int>, id: Key) -> Int {
+  peer.count(:key(id)) + peer.balance(:identifier(id))
+}
+
+proof fn shares_add_up(peers: [Peer<Int, Int>], id: Key) {
+  claim peers.sum(peer => share_of(peer, id))
+    == peers.sum(peer => peer.count(:key(id))) + peers.sum(peer => peer.balance(:identifier(id)))
+
+  if peers.size > 0 { shares_add_up(peers[..peers.size - 1], id) }
+}
+
 spec fn Network.holds(self, ticket: Ticket) -> Bool {
   (any peer in @peers { peer.holds(ticket) > 0 })
     or (any envelope in @wire { envelope.message.holds(envelope.to, ticket) > 0 })
@@ -153,7 +201,7 @@ proof fn nobody_holds(network: Network, ticket: Ticket) {
 }
 
 proof fn a_held_ticket_is_issued(network: Network, ticket: Ticket) {
-  require ticket is not :traffic(_)
+  require not ticket.can_be_owed()
   claim if network.holds(ticket) { network.issues(ticket) }
 
   if not network.issues(ticket) { nobody_holds(network, ticket) }
@@ -161,7 +209,7 @@ proof fn a_held_ticket_is_issued(network: Network, ticket: Ticket) {
 
 proof fn only_a_knock_needs_no_ticket(network: Network, to: Text, message: Message<Int, Int>) {
   require every ticket: Ticket {
-    if message.holds(to, ticket) > 0 and (ticket is not :traffic(_) or ticket == :traffic(to)) {
+    if message.holds(to, ticket) > 0 and (not ticket.can_be_owed() or ticket == :traffic(to)) {
       network.holds(ticket)
     }
   }
