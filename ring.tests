@@ -130,6 +130,7 @@ test "a leaver isn't cleared while a request is on its way to it" {
   pass(edit high, edit low)
   expect events_of(edit low) == [:released(Arc { after: 50, through: 20 }, node(50))]
   expect low.arc() is none and low.next_hop(7) == :handover(node(50))
+  expect low.predecessor() is none and low.next_hop(30) == :successor(node(50))
 
   low.hand_over("data")
   pass(edit low, edit high)
@@ -250,6 +251,58 @@ test "a call that's out of place changes nothing, and never panics" (calls: List
     before = peer
     make_call(edit peer, call) catch _ { expect peer == before }
   }
+}
+
+fn expect_refused(peer: TestPeer, from: Key, body: Body<Text, Text>) {
+  var after = copy peer
+  expect after.receive(Message { from: node(from), body }) fails :unexpected_message
+  expect after == peer
+}
+
+test "a member refuses each message that doesn't fit its state" {
+  var (low, high) = ring_of_two()
+  request: Errand<Text> = :request(7, "stray")
+  expect_refused(low, 99, :route(request))
+  expect_refused(low, 99, :reserve)
+  expect_refused(low, 50, :straggler(request))
+  expect_refused(low, 50, :refuse(:duplicate_id))
+  expect_refused(low, 50, :grant)
+  expect_refused(low, 50, :close(0))
+
+  // Only its successor can grant its leave, and can't then be replaced.
+  low.leave()
+  expect_refused(low, 99, :grant)
+  pass(edit low, edit high)
+  pass(edit high, edit low)
+  expect_refused(low, 30, :relink)
+}
+
+test "a route is closed once, and not with fewer messages than have arrived" {
+  var (giver, taker) = join_under_way()
+  giver.submit(7, "early")
+  giver.hand_over("data")
+  for _ in 0..2 { pass(edit giver, edit taker) }
+  expect_refused(taker, 50, :close(0))
+
+  taker.receive(Message { from: node(50), body: :close(2) })
+  expect_refused(taker, 50, :close(2))
+}
+
+test "a leave doesn't go ahead of a newcomer that was already waiting" {
+  var (_, high) = ring_of_two()
+  var first = TestPeer.join(node(30), "peer-50"), second = TestPeer.join(node(40), "peer-50")
+  pass(edit first, edit high)
+  pass(edit second, edit high)
+  high.leave()
+  expect high.turns.into_list() == [:admit(node(40)), :leave]
+
+  // Nor does its predecessor's, at a peer that has just joined.
+  var (giver, taker) = join_under_way()
+  giver.hand_over("data")
+  pass(edit giver, edit taker)
+  taker.receive(Message { from: node(10), body: :knock })
+  taker.receive(Message { from: node(50), body: :reserve })
+  expect taker.turns.into_list() == [:admit(node(10)), :let_predecessor_leave]
 }
 
 test "a problem says what went wrong" {
