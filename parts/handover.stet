@@ -138,11 +138,7 @@ fn Peer.dispatch_waiting(edit self) {
   claim @turns_to_leave() == (old self).turns_to_leave()
   claim @has_cleared_event() == (old self).has_cleared_event()
 
-  for errand in take replace(edit @waiting, []) {
-    invariant @phase is :settling and (old self).admissions().is_prefix_of(@admissions())
-
-    @dispatch(errand)
-  }
+  for errand in take replace(edit @waiting, []) { @dispatch(errand) }
 }
 
 // A peer that was alone only gets a successor by handing it an arc. A leaver that has its

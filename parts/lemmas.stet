@@ -1,4 +1,5 @@
-// What proofs/network.stet needs to know about one peer's tickets. None of this is compiled.
+// What proofs/network.stet needs to know about one peer's tickets. No program that uses the
+// package runs any of this.
 
 part of ring
 
@@ -72,26 +73,6 @@ internal spec fn Message.ticket_of_receiver(self, to: Text) -> Ticket? {
   }
 }
 
-internal proof fn Peer.is_due_what_it_issued(self, message: Message<Request, Cargo>, label: Label) {
-  spec me = @me.address
-
-  require if message.ticket_of_label(me) is none {
-    label is :blank
-  } else {
-    label.is_for(me, message)
-  }
-
-  require every ticket: Ticket {
-    if @is_running()
-        and ticket.issuer() == me
-        and message.holds(me, ticket) + label.holds(ticket) > 0 {
-      @issues(ticket) > 0
-    }
-  }
-
-  claim if @is_running() or message.is_knock() { @is_due(message, label) }
-}
-
 // A peer is only short of traffic to an address while it holds a route there.
 internal proof fn Peer.counts_its_traffic(self, address: Text) {
   require @is_sound() and @holds(:route(address)) <= 0 and not @runs_at(address)
@@ -108,8 +89,6 @@ internal proof fn Peer.holds_its_events(self, event: Event<Request, Cargo>) {
   require @events.items().has(event)
   claim every ticket: Ticket {
     if not ticket.can_be_owed() { @holds(ticket) >= event.holds(ticket) }
-  } by {
-    no_item_is_above_the_sum(@events.items(), each => each.holds(ticket))
   }
 }
 

@@ -138,13 +138,15 @@ pub proof fn no_two_members_share_an_id(network: Network, a: Size, b: Size) {
   require network.peers[a].is_in_ring() and network.peers[b].is_in_ring()
   claim network.peers[a].me.id != network.peers[b].me.id
 
-  // That key's places and its tickets add up to one. No part of the sum is negative, and each
-  // member with that identifier adds at least one.
   peers = network.peers
   id = peers[a].me.id
   ticket = Ticket.identifier(id)
-  prove places_of(peers, network.wire, id) == 1
-  prove balance(peers, network.wire, network.labels, ticket) == 0
+
+  // That key's places and its tickets add up to one.
+  prove places_of(peers, network.wire, id) + balance(peers, network.wire, network.labels, ticket)
+    == 1
+
+  // No part of that sum is negative, and each member with that identifier adds at least one.
   prove network.labels.sum(label => label.balance(ticket)) >= 0
   sum_le(
     network.wire,
@@ -159,9 +161,7 @@ pub proof fn no_two_members_share_an_id(network: Network, a: Size, b: Size) {
     peer.answers_for_its_id(id)
   }
 
-  sum_without(peers, b, peer => share_of(peer, id))
   no_item_is_above_the_sum(peers.without(b), peer => share_of(peer, id))
-  prove share_of(peers.without(b)[a], id) >= 1
 }
 
 spec fn share_of(peer: Peer<Int, Int>, id: Key) -> Int {
@@ -195,8 +195,6 @@ proof fn nobody_holds(network: Network, ticket: Ticket) {
 
   prove balance(network.peers, network.wire, network.labels, ticket) == 0
 
-  no_item_is_above_the_sum(network.peers, peer => peer.balance(ticket))
-  no_item_is_above_the_sum(network.wire, envelope => envelope.message.holds(envelope.to, ticket))
   no_item_is_above_the_sum(network.labels, label => label.balance(ticket))
 }
 
@@ -221,13 +219,11 @@ proof fn only_a_knock_needs_no_ticket(network: Network, to: Text, message: Messa
   require not network.holds(:traffic(to))
   claim message.is_knock()
 
-  if message.ticket_of_receiver(to) is some(ticket) {
-    prove network.holds(ticket)
-    if ticket is :relink(_, _) {
-      a_held_ticket_is_issued(network, ticket)
-      prove every label in network.labels {
-        if label.issues(ticket) > 0 { label is :relink(it) and network.holds(:link(to, it.giver)) }
-      }
+  // A `relink` holds none of its receiver's tickets, but its label does.
+  if message.ticket_of_receiver(to) is some(ticket) and ticket is :relink(_, _) {
+    a_held_ticket_is_issued(network, ticket)
+    prove every label in network.labels {
+      if label.issues(ticket) > 0 { label is :relink(it) and network.holds(:link(to, it.giver)) }
     }
   }
 }
@@ -255,6 +251,4 @@ proof fn every_message_is_due(network: Network, position: Size, to: Size, label:
   } by {
     a_held_ticket_is_issued(network, ticket)
   }
-
-  peer.is_due_what_it_issued(message, label)
 }
