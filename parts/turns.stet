@@ -47,6 +47,18 @@ spec fn Peer.admits_oldest_of(self, was: Peer<Request, Cargo>) -> Bool {
 }
 
 fn Peer.answer_knock(edit self, take newcomer: Node) {
+  // A member gives the newcomer a turn or passes its join on, unless it's a duplicate of this peer.
+  spec asking = old newcomer
+  claim if @is_in_ring() and not (asking.id == @me.id and @owns(asking.id)) {
+    if @owns(asking.id) {
+      @turns.items().last() == :admit(asking)
+    } else {
+      @events.items().last() is some(:send(_, message))
+        and message.body is :route(:join(passed)) | :straggler(:join(passed))
+        and passed == asking
+    }
+  }
+
   // A contact that's still joining could hold the knock, but then two newcomers that named each
   // other would wait forever.
   if not @is_in_ring() {
