@@ -145,6 +145,14 @@ pub fn Peer.submit(edit self, key: Key, take request: Request) fails Problem {
 // Sends the data of the arc that this peer released to its new owner. The arc's requests wait until
 // then, so you can take your time.
 pub fn Peer.hand_over(edit self, take cargo: Cargo) fails Problem {
+  claim fails == ((old self).phase is not :packing(_))
+  claim if (old self).phase is :packing(transfer) {
+    @events.items().last() is some(:send(to, message))
+      and to == transfer.taker.address
+      and message.body is :handover(_, _, sent)
+      and identical(sent, old cargo)
+  }
+
   claim if fails { identical(self, old self) }
   claim if (old self).is_valid() { @is_valid() and @has_same_tokens(old self) }
   claim if (old self).is_sound() { @is_sound() and @balances_with(old self) }
