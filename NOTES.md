@@ -8,8 +8,8 @@
 ## Rules that must always hold
 1. Every key has exactly one owner, or is in exactly one handover.
 2. Every request that was accepted is delivered once, to the peer that owns its key. During a handover it waits, and is delivered after the arc's data has arrived.
-3. Once a peer is cleared to exit, nothing is on its way to it, and the ring never sends it anything again.
-4. No two members have the same identifier. A newcomer is refused as a duplicate only if a member has its identifier.
+3. Once a peer is cleared to exit, it holds no arc, request or turn, nothing is on its way to it, and the ring never sends it anything again.
+4. No two members have the same identifier. A newcomer is refused as a duplicate only if a member has its identifier, and for its contact only if that isn't a member.
 5. Every join and every leave gets an answer, even if all the peers leave at once.
 6. When no message is on its way, each peer's neighbors are the next identifiers on either side, and it owns the keys after its predecessor's identifier, up to its own.
 
@@ -17,7 +17,8 @@
 - `submit` and `leave` fail with `not_in_ring` before a peer has joined, and after it's cleared or refused. A leaver takes requests until it's cleared.
 - A leave can't be called off. After `leave_refused`, the peer is an ordinary member, and may ask again.
 - A lone peer's leave isn't refused while a newcomer is waiting at it. It admits the newcomer, and then leaves.
+- Newcomers that wait at one peer are admitted oldest first. One whose identifier falls in an earlier newcomer's arc is sent on, and waits there afresh.
 - A leaver's identifier is taken until it releases its arc. After that, a newcomer with the same one waits, and gets in once the leaver is cleared.
 - Requests may be delivered in another order than they were submitted in.
-- A leave starts again whenever the leaver's successor changes, so endless joins just after it could put it off for as long as they last.
+- A leave starts again whenever the leaver's successor changes, so endless joins just after it could put it off for as long as they last. The newcomers that wait behind that leave may be put off with it.
 - `receive` fails with `unexpected_message` if a message doesn't fit the peer's state. It doesn't notice every repeated message.

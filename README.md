@@ -69,19 +69,33 @@ Requests go from successor to successor, so one may pass every peer.
 Each peer guards the link from its predecessor. A join reserves the link that it splits, and a leave reserves the two that it merges, the one guarded by the lower identifier first, so leavers can't wait for each other in a circle. The giver then releases the arc and forwards its requests to the taker, which holds them until the arc arrives. The peer before the arc relinks to the taker, and tells the giver how many messages it sent on the old route. When they have all arrived, the giver tells the taker the same, and a leaver is cleared.
 
 ## What's proved
-These hold for any number of peers, and any order of calls and deliveries (proved.stet). They're checked for requests and cargo that are Ints.
+These hold for any number of peers, and any order of calls and deliveries, so long as no message is lost, repeated or made up (proved.stet). They're checked for requests and cargo that are Ints.
 - Every key has exactly one owner, or is in exactly one handover.
-- No two peers that own keys have the same identifier.
 - Every request that was accepted has been delivered once, or is still in a peer or a message, once.
+- From the moment that a peer gives `cleared`, it has no arc, and no request or newcomer waits at it.
+
+These also need each message to go to the address in its `send` event, and no two running peers to share an address (proofs/network.stet). An address may be used again once its peer is cleared or refused.
+- Nothing is on its way to a peer that has been cleared or refused, apart from a newcomer's first message. No peer has it as its successor or names it in `next_hop`, and that stays so until another peer takes its address.
+- No two members have the same identifier. A leaver counts as a member until it's cleared.
 
 For one peer:
-- It only delivers a request while it owns the key, and `next_hop` says `here` for just the keys that it owns.
+- It only delivers a request while it owns the key.
+- `next_hop` says `here` for just the keys that it owns. It says `handover`, and names the taker, for just the keys that it gave up in the handover that's under way. For any other key it names `successor()`. `submit` sends a request where `next_hop` says.
+- `hand_over` succeeds just when a released arc is waiting for its data, and sends that data to the taker.
+- It always takes a newcomer's first message, and never answers `contact_not_in_ring` while it's in the ring. A member lets the newcomer wait for a turn or passes its join on, unless it has the same identifier and still owns that key.
+- Of the newcomers that wait at it, it admits the oldest first, and those that stay keep their order.
+- When its turn to leave comes, the leave is refused just if it's its own successor and no newcomer is waiting at it.
+- `leave`, `submit` and `receive` never loop forever.
 - A call that's refused changes nothing.
 
+The proofs don't say that anything ever happens. A ring whose peers refused most messages would meet them, so that part is tested. They also stop at the `Message` value, and don't cover writing it as bytes or JSON.
+
 ## What's only tested
-- Nothing is on its way to a peer that has been cleared, apart from a newcomer's first message.
 - Every join, leave and request finishes, no message is refused, and the ring ends up linked in order.
 - The `released` and `acquired` events match what a peer owns, and an arc's data arrives before its requests are delivered.
+- Requests follow a released arc at least until its taker owns it.
 - A newcomer is only called a duplicate by a peer that has its identifier.
 
-They're tested in every possible order of events for some scenarios of up to five peers, and in long random runs. One more run has 400 peers join at once and then leave at once.
+Those are tested in every possible order of events for some scenarios of up to five peers, and in long random runs. One more run has 400 peers join at once and then leave at once. Smaller tests check that a leave waits behind the newcomers that came before it, that messages which are out of place are refused, and that a message reads back from bytes and JSON.
+
+The counts of messages are checked for overflow at run time.
