@@ -160,8 +160,6 @@ pub proof fn no_two_members_share_an_id(network: Network, a: Size, b: Size) {
   } by {
     peer.answers_for_its_id(id)
   }
-
-  no_item_is_above_the_sum(peers.without(b), peer => share_of(peer, id))
 }
 
 spec fn share_of(peer: Peer<Int, Int>, id: Key) -> Int {
