@@ -3,6 +3,8 @@
 
 part proofs/network
 
+import bytes
+import json
 import ./ring { Key, Label, Message, Node, Peer, Ticket, Token, no_item_is_above_the_sum }
 
 // Some peers and the network between them. Its methods may be called in any order, so messages may
@@ -91,6 +93,11 @@ pub proof fn a_cleared_peer_holds_nothing(world: World, at: Size) {
   spec peer = world.peers[at]
   claim if peer.has_cleared_event() { peer.is_cleared() }
   claim if peer.is_cleared() { peer.holds_nothing() and not peer.is_in_ring() }
+}
+
+pub proof fn a_message_reads_back(message: Message<Int, Int>) {
+  claim bytes.try_decode<Message<Int, Int>>(bytes.encode(message)) == message
+  claim json.try_decode<Message<Int, Int>>(json.encode(message)) == message
 }
 
 proof fn no_count_is_negative(

@@ -1,3 +1,5 @@
+import codec
+
 type TestPeer = Peer<Text, Text>
 type TestEvent = Event<Text, Text>
 type TestMessage = Message<Text, Text>
@@ -216,6 +218,38 @@ test "asking to leave twice is the same as asking once" {
 test "a message reads back from bytes and from JSON" (message: TestMessage) {
   expect bytes.try_decode<TestMessage>(bytes.encode(message)) == message
   expect json.try_decode<TestMessage>(json.encode(message)) == message
+}
+
+// Peers of two releases meet while a ring is being upgraded. The formats are made from private
+// names, so renaming one would change them.
+test "each kind of message is still written as it was" {
+  other = Node { id: 9, address: "b" }
+  samples: List<(Body<Text, Text>, Text, Text)> = [
+    (:knock, `"knock"`, "c01902"),
+    (:refuse(:duplicate_id), `{"refuse":"duplicate_id"}`, "c1a235c07e76"),
+    (:refuse(:contact_not_in_ring), `{"refuse":"contact_not_in_ring"}`, "c1a235c03ce6"),
+    (:route(:request(7, "get")), `{"route":{"request":[7,"get"]}}`, "c1048dc218370743676574"),
+    (
+      :straggler(:join(other)),
+      `{"straggler":{"join":{"id":9,"address":"b"}}}`,
+      "c18440c15b75823905d85d416209",
+    ),
+    (:reserve, `"reserve"`, "c0623c"),
+    (:grant, `"grant"`, "c038d6"),
+    (
+      :handover(other, u64.max_value(), "data"),
+      `{"handover":[{"id":9,"address":"b"},18446744073709551615,"data"]}`,
+      "c397c7823905d85d4162091fffffffffffffffff4464617461",
+    ),
+    (:relink, `"relink"`, "c0b2f5"),
+    (:close(3), `{"close":3}`, "c1e81c03"),
+  ]
+
+  for (body, as_json, as_hex) in samples {
+    message = Message { from: Node { id: 5, address: "a" }, body }
+    expect json.encode(message) == `{"from":{"id":5,"address":"a"},"body":` + as_json + "}"
+    expect codec.hex(bytes.encode(message)) == "82b815dfa2823905d85d416105" + as_hex
+  }
 }
 
 // With so few nodes, a made-up message often comes from a neighbor.
