@@ -1,4 +1,4 @@
-// The proofs about a Network would say little if its methods refused what a real ring does.
+// The proofs about a World or a Network would say little if it refused what a real ring does.
 
 fn node(id: Key, address: Str) -> Node { Node { id, address } }
 
@@ -33,4 +33,31 @@ test "the network that's proved about lets a peer join, leave and come back" {
   network.join(node(20, "b"), contact: "c")
   network.settle()
   expect network.peers[3].owns(20)
+}
+
+// A World's messages have no address, so each goes to the one of its two peers that didn't send it.
+fn World.settle(edit self) {
+  for _ in 0..10 {
+    for at in 0..2 {
+      _ = @hand_over(at, 0) catch :nothing_released {}
+      for _ in 0..5 { @handle_event(at) }
+    }
+
+    while @wire.first() is some(message) {
+      @carry(0, if message.from == @peers[0].me { 1 } else { 0 })
+    }
+  }
+}
+
+test "the world that's proved about moves keys and delivers requests" {
+  var world = World.start(node(10, "a"))
+  world.join(node(20, "b"), contact: "a")
+  world.settle()
+  expect world.peers[1].owns(20)
+
+  world.submit(0, 20, 7)
+  world.leave(1)
+  world.settle()
+  expect world.delivered == [(20, 7)] and world.peers[0].owns(20)
+  expect not world.peers[1].is_in_ring()
 }
