@@ -80,6 +80,8 @@ These also need each message to go to the address in its `send` event, and no tw
 
 For one peer:
 - It only delivers a request while it owns the key.
+- Its events are safe to act on in order, however late you read them. A `deliver` only comes when the events before it say that the peer is a member and has that key. Once you've read them all, they add up to just what `owns` and `is_in_ring` say.
+- After `cleared` or `join_refused`, its only events are messages that turn away a newcomer that named it as a contact.
 - `next_hop` says `here` for just the keys that it owns. It says `handover`, and names the taker, for just the keys that it gave up in the handover that's under way. For any other key it names `successor()`. `submit` sends a request where `next_hop` says.
 - `hand_over` succeeds just when a released arc is waiting for its data, and sends that data to the taker.
 - It always takes a newcomer's first message, and never answers `contact_not_in_ring` while it's in the ring. A member lets the newcomer wait for a turn or passes its join on, unless it has the same identifier and still owns that key.
@@ -88,14 +90,16 @@ For one peer:
 - `leave`, `submit` and `receive` never loop forever.
 - A call that's refused changes nothing.
 
-The proofs don't say that anything ever happens. A ring whose peers refused most messages would meet them, so that part is tested. They also stop at the `Message` value, and don't cover writing it as bytes or JSON.
+A message reads back unchanged from bytes and from JSON. That too is checked for requests and cargo that are Ints.
+
+The proofs don't say that anything ever happens. A ring whose peers refused most messages would meet them, so that part is tested.
 
 ## What's only tested
 - Every join, leave and request finishes, no message is refused, and the ring ends up linked in order.
-- The `released` and `acquired` events match what a peer owns, and an arc's data arrives before its requests are delivered.
+- An `acquired` event names the arc's giver, and has the data that the giver passed to `hand_over`.
 - Requests follow a released arc at least until its taker owns it.
 - A newcomer is only called a duplicate by a peer that has its identifier.
 
-Those are tested in every possible order of events for some scenarios of up to five peers, and in long random runs. One more run has 400 peers join at once and then leave at once. Smaller tests check that a leave waits behind the newcomers that came before it, that messages which are out of place are refused, and that a message reads back from bytes and JSON.
+Those are tested in every possible order of events for some scenarios of up to five peers, and in long random runs. One more run has 400 peers join at once and then leave at once. Smaller tests check that a leave waits behind the newcomers that came before it, that messages which are out of place are refused, and that each kind of message keeps its form in bytes and JSON.
 
 The counts of messages are checked for overflow at run time.

@@ -6,7 +6,7 @@
 pub module
 
 part parts/messages, parts/routing, parts/turns, parts/handover, parts/tokens, parts/tidy
-part parts/tickets, parts/lemmas
+part parts/story, parts/tickets, parts/lemmas
 
 import bytes { Bytes }
 import json { Json }
@@ -70,6 +70,10 @@ pub type Peer<Request: Owned, Cargo: Owned> {
   claim every pub method {
     if (old self).is_tidy() { @is_tidy() }
   }
+  // The events say what has happened, in an order that's safe to act on.
+  claim every pub method except [next_event] {
+    if (old self).is_valid() { @carries_on_from(old self) }
+  }
   // There's no way back into the ring.
   claim every pub method {
     if not (old self).is_running() { not @is_running() }
@@ -83,6 +87,8 @@ pub fn Peer.start(take me: Node) -> Peer<Request, Cargo> {
     result.count(token) == if token is :key(_) { 1 } else { 0 }
   }
 
+  claim every key: Key { result.tells(View { standing: :member, has_key: true }, key) }
+
   Peer { me, phase: :idle, incoming: Link { node: me }, outgoing: Link { node: me } }
 }
 
@@ -92,6 +98,9 @@ pub fn Peer.join(take me: Node, contact: Str) -> Peer<Request, Cargo> {
   claim result.is_valid() and result.is_tidy() and result.is_sound()
   claim every ticket: Ticket { result.balance(ticket) == 0 }
   claim every token: Token<Request> { result.count(token) == 0 }
+  claim every key: Key {
+    result.tells(View { standing: :joining, has_key: false }, key)
+  }
 
   var peer = Peer<Request, Cargo>.start(me)
   peer.phase = :knocking
@@ -207,6 +216,29 @@ pub fn Peer.next_event(edit self) -> Event<Request, Cargo>? {
   claim every ticket: Ticket {
     taken = if result is some(event) { event.holds(ticket) } else { 0 }
     @balance(ticket) == (old self).balance(ticket) - taken
+  }
+
+  // The event follows from what its user knew, and the rest carry on from there.
+  claim every key: Key {
+    every view: View {
+      if (old self).tells(view, key) {
+        match result {
+          some(event) => view.after(event, key) is some(next) and @tells(next, key)
+          none => view == @view(key) and @tells(view, key)
+        }
+      }
+    }
+  }
+
+  prove every key: Key {
+    every view: View {
+      if @events.size > 0 and @tells(view, key) {
+        view.after(@events.items()[0], key) is some(next)
+          and next.after_all(@events.items()[1..], key) == @view(key)
+      }
+    }
+  } by {
+    if @events.size > 0 { view.reads_the_oldest_first(@events.items(), key) }
   }
 
   @events.pop_front()

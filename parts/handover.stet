@@ -53,6 +53,10 @@ fn Peer.release(edit self, through: Key, take taker: Node) {
     }
   }
 
+  claim if (old self).owns(through) and (through == @me.id or through == (old taker).id) {
+    @carries_on_from(old self)
+  }
+
   predecessor = @retire_incoming(if through == @me.id { @me } else { taker })
   transfer = Transfer { taker, predecessor, through }
   @events.push_back(:released(transfer.arc(), taker))
@@ -89,6 +93,7 @@ fn Peer.acquire(edit self, giver: Node, predecessor: Node, through: Key, take ca
   }
 
   claim if (old self).is_tidy() { @is_tidy() }
+  claim @carries_on_from(old self)
   claim @phase is :settling and (old self).admissions().is_prefix_of(@admissions())
   claim if (old self).is_sound() and (old self).is_due_arc(giver, predecessor, through) {
     @has_sound_links() and every ticket: Ticket {
@@ -133,7 +138,7 @@ fn Peer.dispatch_waiting(edit self) {
 
   claim @outgoing.node == old @outgoing.node and @waiting.is_empty()
   claim if (old self).is_valid() { @is_valid() }
-  claim @has_same_tokens(old self) and @balances_with(old self)
+  claim @has_same_tokens(old self) and @balances_with(old self) and @carries_on_from(old self)
   claim (old self).admissions().is_prefix_of(@admissions())
   claim @turns_to_leave() == (old self).turns_to_leave()
   claim @has_cleared_event() == (old self).has_cleared_event()
@@ -179,6 +184,8 @@ fn Peer.can_close_old_route(self, total: Int) -> Bool {
 
 // The old route has drained, so there can be no more stragglers.
 fn Peer.finish_handover(edit self) {
+  claim if (old self).is_draining() { @carries_on_from(old self) }
+
   @old_route = OldRoute {}
   :forwarding(transfer) = replace(edit @phase, :idle) else return
   stragglers = replace(edit @forwarded, 0)

@@ -39,6 +39,7 @@ fn Peer.dispatch(edit self, take errand: Errand<Request>) {
   }
 
   claim @has_same_place(old self) and @has_cleared_event() == (old self).has_cleared_event()
+  claim if @is_in_ring() { @carries_on_from(old self) }
   claim @turns.items() == (old @turns).items() + (old self).turns_for(old errand)
   claim if @transfer() is none { @forwarded == old @forwarded }
   claim if @is_in_ring() {

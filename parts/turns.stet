@@ -97,6 +97,7 @@ fn Peer.advance(edit self) {
   claim if (old self).is_tidy() { @is_tidy() }
   claim if (old self).is_valid() { @is_valid() and @has_same_tokens(old self) }
   claim if (old self).is_valid() { @keeps_order_of(old self) and @admits_oldest_of(old self) }
+  claim if (old self).is_valid() { @carries_on_from(old self) }
 
   if @is_draining() and @old_route.has_drained() { @finish_handover() }
   while @phase is :idle and @turns.pop_front() is some(turn) {
@@ -110,6 +111,8 @@ fn Peer.advance(edit self) {
         @admissions() == (old self).admissions()
       }
     }
+
+    invariant if (old self).is_valid() { @carries_on_from(old self) }
 
     // A leave only goes back in line behind a newcomer, which is then closer to the front.
     decreases (if @phase is :idle { @turns.size + 1 } else { 0 }, @turns_before_newcomer())
@@ -141,6 +144,8 @@ fn Peer.try_to_leave(edit self) {
         == is_last
   }
 
+  claim if was.phase is :idle { @carries_on_from(was) }
+
   if @departure is :granted {
     @release(@me.id, @outgoing.node)
   } else if @outgoing.node != @me {
@@ -170,7 +175,7 @@ fn Peer.redirect_turns(edit self) {
   claim @admissions() == (old self).admissions().filter(turn => (old self).would_admit(turn))
   claim @has_same_place(old self) and @has_cleared_event() == (old self).has_cleared_event()
   claim @turns_to_leave() == (old self).turns_to_leave()
-  claim if @is_in_ring() { @balances_with(old self) }
+  claim if @is_in_ring() { @balances_with(old self) and @carries_on_from(old self) }
   claim if @arc() is none { @turns.size == @turns_to_leave() }
 
   for at, turn in take replace(edit @turns, Deque()).into_list() {
