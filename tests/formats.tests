@@ -2,7 +2,7 @@
 
 import bytes { Bytes }
 import json { Json }
-import ring { Arc, Message, Node, Peer }
+import ring { Arc, Hop, Key, Message, Node, Peer, Problem, Refusal }
 
 data Snapshot { arc: Arc, file: Text }
 
@@ -27,4 +27,15 @@ test "cargo that names its arc travels as bytes or JSON" {
 
   taker.receive(carried else panic("the handover is damaged"))
   expect taker.next_event() == :acquired(arc, giver.me, snapshot)
+}
+
+// This has each of the package's public types that's plain data.
+data Report { key: Key, arc: Arc, node: Node, hop: Hop, refusal: Refusal, problem: Problem }
+
+Report is Bytes
+Report is Json
+
+test "each of the package's values reads back inside a user's record" (report: Report) {
+  expect bytes.try_decode<Report>(bytes.encode(report)) == report
+  expect json.try_decode<Report>(json.encode(report)) == report
 }
