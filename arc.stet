@@ -1,5 +1,8 @@
 // The circular key space, and stretches of it.
 
+import bytes { Bytes }
+import json { Json }
+
 // Keys run clockwise from 0 to 2^64 - 1, and then start again. A peer's identifier is a key too.
 pub type Key = u64
 
@@ -26,6 +29,9 @@ internal fn Arc.can_split_at(self, key: Key) -> Bool {
 
   @has(key) and key != @through
 }
+
+pub Arc is Bytes
+pub Arc is Json
 
 Arc is Shown {
   fn text(self) -> Text { "({@after}, {@through}]" }

@@ -40,6 +40,9 @@ pub type Hop =
 // Why a call was refused. A call that's refused changes nothing.
 pub type Problem = not_in_ring | nothing_released | unexpected_message
 
+pub Problem is Bytes
+pub Problem is Json
+
 Problem is Shown {
   fn text(self) -> LogLine {
     match self {
