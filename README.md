@@ -85,6 +85,7 @@ For one peer:
 - `next_hop` says `here` for just the keys that it owns. It says `handover`, and names the taker, for just the keys that it gave up in the handover that's under way. For any other key it names `successor()`. `submit` sends a request where `next_hop` says.
 - `hand_over` succeeds just when a released arc is waiting for its data, and sends that data to the taker.
 - It always takes a newcomer's first message, and never answers `contact_not_in_ring` while it's in the ring. A member lets the newcomer wait for a turn or passes its join on, unless it has the same identifier and still owns that key.
+- When it acts on a join, it answers `duplicate_id` just if the newcomer has its identifier and it still owns that key.
 - Of the newcomers that wait at it, it admits the oldest first, and those that stay keep their order.
 - When its turn to leave comes, the leave is refused just if it's its own successor and no newcomer is waiting at it.
 - `leave`, `submit` and `receive` never loop forever.
@@ -98,7 +99,7 @@ The proofs don't say that anything ever happens. A ring whose peers refused most
 - Every join, leave and request finishes, no message is refused, and the ring ends up linked in order.
 - An `acquired` event names the arc's giver, and has the data that the giver passed to `hand_over`.
 - Requests follow a released arc at least until its taker owns it.
-- A newcomer is only called a duplicate by a peer that has its identifier.
+- A newcomer's `join_refused` event gives the reason that it was sent.
 
 Those are tested in every possible order of events for some scenarios of up to five peers, and in long random runs. One more run has 400 peers join at once and then leave at once. Smaller tests check that a leave waits behind the newcomers that came before it, that messages which are out of place are refused, and that each kind of message keeps its form in bytes and JSON.
 

@@ -31,6 +31,13 @@ spec fn Peer.turns_for(self, errand: Errand<Request>) -> [Turn] {
   if errand is :join(newcomer) and @would_admit(:admit(newcomer)) { [:admit(newcomer)] } else { [] }
 }
 
+spec fn Peer.has_told_duplicate(self, newcomer: Node, since: Peer<Request, Cargo>) -> Bool {
+  @events.size > since.events.size
+    and @events.items().last() is some(:send(to, message))
+    and to == newcomer.address
+    and message.body is :refuse(:duplicate_id)
+}
+
 // Carries out an errand, or passes it on.
 fn Peer.dispatch(edit self, take errand: Errand<Request>) {
   claim if (old self).is_valid() { @is_valid() }
@@ -46,6 +53,11 @@ fn Peer.dispatch(edit self, take errand: Errand<Request>) {
     every ticket: Ticket {
       @balance(ticket) == (old self).balance(ticket) + (old errand).holds(ticket)
     }
+  }
+
+  // A newcomer hears that it's a duplicate just when its join reaches the peer with its identifier.
+  claim if old errand is :join(newcomer) {
+    @has_told_duplicate(newcomer, since: old self) == (newcomer.id == @me.id and @arc() is not none)
   }
 
   match @hop(errand.key()) {
