@@ -87,6 +87,7 @@ For one peer:
 - It always takes a newcomer's first message, and never answers `contact_not_in_ring` while it's in the ring. A member lets the newcomer wait for a turn or passes its join on, unless it has the same identifier and still owns that key.
 - When it acts on a join, it answers `duplicate_id` just if the newcomer has its identifier and it still owns that key.
 - Of the newcomers that wait at it, it admits the oldest first, and those that stay keep their order.
+- It never gives up its whole arc, or gives `cleared`, unless its user has called `leave`.
 - When its turn to leave comes, the leave is refused just if it's its own successor and no newcomer is waiting at it.
 - `leave`, `submit` and `receive` never loop forever.
 - A call that's refused changes nothing.

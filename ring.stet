@@ -77,6 +77,10 @@ pub type Peer<Request: Owned, Cargo: Owned> {
   claim every pub method except [next_event] {
     if (old self).is_valid() { @carries_on_from(old self) }
   }
+  // Nothing but its own user can make a peer leave.
+  claim every pub method except [leave] {
+    if (old self).is_tidy() and (old self).is_staying() { @is_staying() }
+  }
   // There's no way back into the ring.
   claim every pub method {
     if not (old self).is_running() { not @is_running() }
@@ -84,7 +88,7 @@ pub type Peer<Request: Owned, Cargo: Owned> {
 
 // Starts a new ring, in which this peer owns every key.
 pub fn Peer.start(take me: Node) -> Peer<Request, Cargo> {
-  claim result.is_valid() and result.is_tidy() and result.is_sound()
+  claim result.is_valid() and result.is_tidy() and result.is_sound() and result.is_staying()
   claim every ticket: Ticket { result.balance(ticket) == 0 }
   claim every token: Token<Request> {
     result.count(token) == if token is :key(_) { 1 } else { 0 }
@@ -98,7 +102,7 @@ pub fn Peer.start(take me: Node) -> Peer<Request, Cargo> {
 // Makes a peer that asks to join the ring of the peer at the address `contact`. The answer is the
 // event `joined` or `join_refused`.
 pub fn Peer.join(take me: Node, contact: Str) -> Peer<Request, Cargo> {
-  claim result.is_valid() and result.is_tidy() and result.is_sound()
+  claim result.is_valid() and result.is_tidy() and result.is_sound() and result.is_staying()
   claim every ticket: Ticket { result.balance(ticket) == 0 }
   claim every token: Token<Request> { result.count(token) == 0 }
   claim every key: Key {

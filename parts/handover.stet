@@ -93,6 +93,7 @@ fn Peer.acquire(edit self, giver: Node, predecessor: Node, through: Key, take ca
   }
 
   claim if (old self).is_tidy() { @is_tidy() }
+  claim if (old self).is_tidy() and (old self).is_staying() { @is_staying() }
   claim @carries_on_from(old self)
   claim @phase is :settling and (old self).admissions().is_prefix_of(@admissions())
   claim if (old self).is_sound() and (old self).is_due_arc(giver, predecessor, through) {

@@ -62,6 +62,7 @@ fn Peer.handle(edit self, take message: Message<Request, Cargo>) {
   }
 
   claim if (old self).is_tidy() { @is_tidy() }
+  claim if (old self).is_tidy() and (old self).is_staying() { @is_staying() }
   claim @carries_on_from(old self)
   claim (old self).admissions().is_prefix_of(@admissions())
   claim if @phase is :packing(_) { (old self).phase is :packing(_) }

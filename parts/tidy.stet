@@ -14,6 +14,11 @@ internal spec fn Peer.holds_nothing(self) -> Bool {
   @arc() is none and @transfer() is none and @turns.is_empty() and @waiting.is_empty()
 }
 
+// Whether the peer hasn't begun to leave, given up its whole arc or been cleared.
+spec fn Peer.is_staying(self) -> Bool {
+  @departure is :staying and not @has_released_all() and not @has_cleared_event()
+}
+
 spec fn Peer.turns_to_leave(self) -> Int { @turns.items().count(turn => turn is :leave) }
 
 // Turns and errands only wait where something will come for them. Every call keeps this true,

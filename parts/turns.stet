@@ -95,6 +95,7 @@ fn Peer.advance(edit self) {
   claim terminates
   claim if (old self).is_sound() { @is_sound() and @balances_with(old self) }
   claim if (old self).is_tidy() { @is_tidy() }
+  claim if (old self).is_tidy() and (old self).is_staying() { @is_staying() }
   claim if (old self).is_valid() { @is_valid() and @has_same_tokens(old self) }
   claim if (old self).is_valid() { @keeps_order_of(old self) and @admits_oldest_of(old self) }
   claim if (old self).is_valid() { @carries_on_from(old self) }
@@ -103,6 +104,7 @@ fn Peer.advance(edit self) {
   while @phase is :idle and @turns.pop_front() is some(turn) {
     invariant if (old self).is_valid() { @is_valid() and @has_same_tokens(old self) }
     invariant if (old self).is_tidy() { @is_tidy() }
+    invariant if (old self).is_tidy() and (old self).is_staying() { @is_staying() }
     invariant if (old self).is_sound() { @has_sound_links() and @balances_with(old self) }
     invariant if (old self).is_valid() {
       if @phase is :packing(_) {
