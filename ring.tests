@@ -311,6 +311,21 @@ test "a member refuses each message that doesn't fit its state" {
   expect_refused(low, 30, :relink)
 }
 
+test "a stranger can't pass for a neighbor by having its identifier" {
+  var (low, high) = ring_of_two()
+  low.leave()
+  pass(edit low, edit high)
+
+  body: Body<Text, Text> = each(:route(:request(30, "get")), :handover(node(50), 20, "data"))
+  twin = Node { id: 20, address: "peer-99" }
+  expect high.receive(Message { from: twin, body }) fails :unexpected_message
+  high.receive(Message { from: node(20), body })
+}
+
+test "a lone peer isn't relinked before it has sent an arc" {
+  expect_refused(each(TestPeer.start(node(50)), join_under_way().0), 20, :relink)
+}
+
 test "a route is closed once, and not with fewer messages than have arrived" {
   var (giver, taker) = join_under_way()
   giver.submit(7, "early")
