@@ -58,12 +58,13 @@ demo/main.stet is a small key-value store that sends its messages as bytes, and 
 | `arc()`, `owns(key)`, `predecessor()`, `successor()`, `is_in_ring()` | Describe the peer as it is after all of its events. |
 
 ## What it needs from you
-- **Deliver each message exactly once,** in any order. A message can be written with `bytes.encode` or `json.encode`, if your request and cargo types can. Peers trust each other, and nothing recovers from a crash or a lost message.
+- **Deliver each message exactly once,** in any order. A message can be written with `bytes.encode` or `json.encode`, if your request and cargo types can. Peers trust each other, and nothing recovers from a crash, or from a lost or repeated message. If your transport retries, it has to discard the repeats.
 - **Give each running peer its own address.**
 - **Send requests through `submit`.** The ring can't wait for traffic that you send yourself by `next_hop` before it clears a peer.
-- **Choose a contact that's still running.** If your transport can't reach it, drop the newcomer and make another. If it's running but isn't in the ring, the newcomer is refused with `contact_not_in_ring`.
+- **Choose a contact that's still running.** If it's running but isn't in the ring, the newcomer is refused with `contact_not_in_ring`.
+- **Only drop a newcomer if its first message can never arrive,** as when the contact has exited without reading it. You can then make another. A timeout isn't enough: if the message did arrive, an arc is handed to nobody.
 
-Requests go from successor to successor, so one may pass every peer.
+Requests go from successor to successor, so one may pass every peer. So do joins, and n of them at once can take about n²/2 messages.
 
 ## How it works
 Each peer guards the link from its predecessor. A join reserves the link that it splits, and a leave reserves the two that it merges, the one guarded by the lower identifier first, so leavers can't wait for each other in a circle. The giver then releases the arc and forwards its requests to the taker, which holds them until the arc arrives. The peer before the arc relinks to the taker, and tells the giver how many messages it sent on the old route. When they have all arrived, the giver tells the taker the same, and a leaver is cleared.
@@ -97,7 +98,7 @@ A message reads back unchanged from bytes and from JSON. That too is checked for
 The proofs don't say that anything ever happens. A ring whose peers refused most messages would meet them, so that part is tested.
 
 ## What's only tested
-- Every join, leave and request finishes, no message is refused, and the ring ends up linked in order.
+- Once no new ones are made, every join, leave and request finishes, and the ring ends up linked in order. No message is refused on the way.
 - An `acquired` event names the arc's giver, and has the data that the giver passed to `hand_over`.
 - Requests follow a released arc at least until its taker owns it.
 - A newcomer's `join_refused` event gives the reason that it was sent.
