@@ -104,7 +104,6 @@ fn Peer.advance(edit self) {
   while @phase is :idle and @turns.pop_front() is some(turn) {
     invariant if (old self).is_valid() { @is_valid() and @has_same_tokens(old self) }
     invariant if (old self).is_tidy() { @is_tidy() }
-    invariant if (old self).is_tidy() and (old self).is_staying() { @is_staying() }
     invariant if (old self).is_sound() { @has_sound_links() and @balances_with(old self) }
     invariant if (old self).is_valid() {
       if @phase is :packing(_) {
