@@ -82,7 +82,7 @@ These also need each message to go to the address in its `send` event, and no tw
 For one peer:
 - It only delivers a request while it owns the key.
 - Its events are safe to act on in order, however late you read them. A `deliver` only comes when the events before it say that the peer is a member and has that key. Once you've read them all, they add up to just what `owns` and `is_in_ring` say.
-- After `cleared` or `join_refused`, its only events are messages that turn away a newcomer that named it as a contact.
+- After `cleared` or `join_refused`, its only events are `send`s of the answer `contact_not_in_ring`.
 - `next_hop` says `here` for just the keys that it owns. It says `handover`, and names the taker, for just the keys that it gave up in the handover that's under way. For any other key it names `successor()`. `submit` sends a request where `next_hop` says.
 - `hand_over` succeeds just when a released arc is waiting for its data, and sends that data to the taker.
 - It always takes a newcomer's first message, and never answers `contact_not_in_ring` while it's in the ring. A member lets the newcomer wait for a turn or passes its join on, unless it has the same identifier and still owns that key.
@@ -99,7 +99,7 @@ The proofs don't say that anything ever happens. A ring whose peers refused most
 
 ## What's only tested
 - Once no new ones are made, every join, leave and request finishes, and the ring ends up linked in order. No message is refused on the way.
-- An `acquired` event names the arc's giver, and has the data that the giver passed to `hand_over`.
+- A `released` event names the arc's taker. An `acquired` event names its giver, and has the data that the giver passed to `hand_over`.
 - Requests follow a released arc at least until its taker owns it.
 - A newcomer's `join_refused` event gives the reason that it was sent.
 
