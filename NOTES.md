@@ -1,25 +1,30 @@
 # Notes
 
 ## Open questions about the spec
-- **May the last peer leave?** Its keys would have no owner, so its leave is refused and it stays a member.
-- **Does "reliably delivered" mean in order, or exactly once?** We assume exactly once, in any order. `receive` doesn't notice a repeated request. It's served twice, and the next handover on that link then either never ends, or clears a leaver while a request is on its way to it. The alternative is to number the messages, so that a transport may retry.
-- **How does a newcomer find the ring?** Its user names a contact. The ring doesn't route that first message, so it's the one message that can be on its way to a peer that has been cleared to exit. The alternative is for a member to submit the join for the newcomer, which leaves that first contact wholly to the users.
-- **Must a leave finish while joins keep coming?** Today it only has to once they pause. A leave starts again whenever the leaver's successor changes, so it's put off for as long as newcomers arrive just after it as fast as they can be admitted. The newcomers that wait behind that leave are put off with it. The alternative is to pass its place in line to the new successor, which changes the messages.
-- **May a join be called off?** It can't be. A newcomer that's dropped after its first message arrived counts as a crash: its arc is lost, and its giver can never leave or admit another. The alternative is a message that withdraws it.
+None.
 
 ## Rules that must always hold
 1. Every key has exactly one owner, or is in exactly one handover.
-2. Every request that was accepted is delivered once, to the peer that owns its key. During a handover it waits, and is delivered after the arc's data has arrived.
-3. Once a peer is cleared to exit, it holds no arc, request or turn, nothing is on its way to it, and the ring never sends it anything again.
+2. Every request that was accepted is delivered once, to the peer that owns its key, however out of date the shortcuts are. During a handover it waits, and is delivered after the arc's data has arrived.
+3. Once a peer is cleared to exit, it holds no arc, request, turn or shortcut, no shortcut leads to it, nothing is on its way to it, and the ring never sends it anything again. The one exception is a newcomer's first message, which its user aims.
 4. No two members have the same identifier. A newcomer is refused as a duplicate only if a member has its identifier, and for its contact only if that isn't a member.
-5. Every join and every leave gets an answer, at the latest once new ones stop coming, even if all the peers leave at once.
+5. Every join and every leave gets an answer, even if all the peers leave at once. A leave, and whatever waits behind it, need only finish once joins pause. Neither endless refreshes nor endless requests put it off for ever.
 6. When no message is on its way, each peer's neighbors are the next identifiers on either side, and it owns the keys after its predecessor's identifier, up to its own.
+7. Each refresh that starts ends with exactly one `refreshed` event, before its peer is cleared.
+8. A newcomer with a departed peer's address or identifier inherits no shortcuts, in either direction.
 
 ## Other rules
-- `submit` and `leave` fail with `not_in_ring` before a peer has joined, and after it's cleared or refused. A leaver takes requests until it's cleared.
-- A leave can't be called off. After `leave_refused`, the peer is an ordinary member, and may ask again.
+- Each message must arrive exactly once, in any order.
+- A join can't be called off.
+- The last peer's leave is refused.
+- `submit`, `leave` and `refresh` fail with `not_in_ring` before a peer has joined, and after it's cleared or refused. A leaver takes requests until it's cleared.
+- A leave can't be called off. After `leave_refused`, the peer is an ordinary member, and may refresh or ask again.
 - A lone peer's leave isn't refused while a newcomer is waiting at it. It admits the newcomer, and then leaves.
 - Newcomers that wait at one peer are admitted oldest first. One whose identifier falls in an earlier newcomer's arc is sent on, and waits there afresh.
 - A leaver's identifier is taken until it releases its arc. After that, a newcomer with the same one waits, and gets in once the leaver is cleared.
 - Requests may be delivered in another order than they were submitted in.
 - `receive` fails with `unexpected_message` if a message doesn't fit the peer's state.
+- A refresh replaces shortcuts as it goes, nearest first. Like a request, it waits for a key that's being handed over.
+- A refresh that skips a leaver puts no other peer in its place.
+- A leaver gives up its shortcuts as soon as it asks to leave. Its refresh ends when the answer that it was waiting for arrives.
+- Shortcuts don't delay the handover of a leaver's arc, only its `cleared` and whatever waits for that.
