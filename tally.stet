@@ -1,0 +1,58 @@
+// Addresses that may each be there several times. Every peer in a ring may have a shortcut to the
+// same one, so this is a Map, and not a List that would have to be searched.
+
+type Count = Int where it >= 1
+
+internal type Tally { counts: Map<Text, Count> }
+
+internal fn Tally.new() -> Tally {
+  claim result.total() == 0
+
+  Tally { counts: Map() }
+}
+
+internal spec fn Tally.total(self) -> Int {
+  opaque
+
+  claim result >= 0
+
+  @counts.values().sum()
+}
+
+internal fn Tally.is_empty(self) -> Bool {
+  claim result == (@total() == 0)
+
+  @counts.is_empty()
+}
+
+internal fn Tally.has(self, address: Str) -> Bool {
+  claim if result { @total() > 0 }
+
+  @counts.has(address)
+}
+
+internal fn Tally.add(edit self, address: Str) {
+  claim @total() == (old self).total() + 1
+
+  @counts[address] = (@counts.get(address) else 0) + 1
+}
+
+// Removes the address once.
+internal fn Tally.remove(edit self, address: Str) {
+  require @has(address)
+  claim @total() == (old self).total() - 1
+
+  count = @counts[address]
+  if count == 1 { @counts.swap_remove(address) } else { @counts[address] = count - 1 }
+}
+
+// Removes any one address once, and returns it.
+internal fn Tally.pop(edit self) -> Text? {
+  claim (result is none) == (old self).is_empty()
+  claim @total() == (old self).total() - if result is none { 0 } else { 1 }
+
+  if @is_empty() { return none }
+  address = copy @counts.key_at(0)
+  @remove(address)
+  address
+}
