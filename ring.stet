@@ -5,12 +5,13 @@
 
 pub module
 
-part parts/messages, parts/routing, parts/turns, parts/handover, parts/tokens, parts/tidy
-part parts/story, parts/tickets, parts/lemmas
+part parts/messages, parts/routing, parts/turns, parts/handover, parts/shortcuts, parts/refresh
+part parts/tokens, parts/tidy, parts/story, parts/tickets, parts/lemmas
 
 import bytes { Bytes }
 import json { Json }
 import ./arc as arcs
+import ./tally { Tally }
 
 pub type Key = arcs.Key
 pub type Arc = arcs.Arc
@@ -28,6 +29,7 @@ pub type Event<Request: Owned, Cargo: Owned> =
   | join_refused(Refusal)  // This peer never got in, and nothing more will come for it.
   | cleared  // Nothing more can be routed to this peer. It may exit once its messages are sent.
   | leave_refused  // This is the last peer, so there's nobody to take its keys.
+  | refreshed  // The refresh of this peer's shortcuts has ended.
 
 pub type Refusal = duplicate_id | contact_not_in_ring
 
@@ -68,6 +70,9 @@ pub type Peer<Request: Owned, Cargo: Owned> {
   departure: Departure = :staying,
   // The errands that got here ahead of their arc.
   waiting: List<Errand<Request>> = [],
+  held: Held = Held {},
+  offered: Offered = Offered {},
+  sweep: Sweep? = none,
   events: Deque<Event<Request, Cargo>> = Deque(),
 }
   claim every pub method {
@@ -156,6 +161,14 @@ pub fn Peer.submit(edit self, key: Key, take request: Request) fails Problem {
 
   if not @is_in_ring() { fail :not_in_ring }
   @dispatch(:request(key, request))
+}
+
+// Starts to find the owners of the keys 1, 2, 4, … 2^63 steps clockwise from this peer, which
+// replace its shortcuts. The event `refreshed` says that it has ended. Asking again before then
+// does nothing.
+pub fn Peer.refresh(edit self) fails Problem {
+  if not @is_in_ring() { fail :not_in_ring }
+  if @sweep is none { @sweep_from(@me.id) }
 }
 
 // Sends the data of the arc that this peer released to its new owner. The arc's requests wait until
@@ -282,4 +295,9 @@ pub fn Peer.predecessor(self) -> Node? {
 
 pub fn Peer.successor(self) -> Node? {
   if @is_in_ring() { @outgoing.node } else { none }
+}
+
+// Returns the peers that this one has shortcuts to, nearest first going clockwise.
+pub fn Peer.shortcuts(self) -> List<Node> {
+  @held.links.map(link => link.node).sorted_by(node => node.id -% @me.id)
 }

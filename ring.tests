@@ -106,6 +106,7 @@ test "a newcomer that names itself as its contact is refused" {
 test "a newcomer takes no requests" {
   var peer = TestPeer.join(node(1), "peer-2")
   expect peer.submit(1, "early") fails :not_in_ring
+  expect peer.refresh() fails :not_in_ring
   expect peer.next_hop(1) is none and peer.arc() is none
   expect peer.predecessor() is none and peer.successor() is none
 }
@@ -149,6 +150,7 @@ test "a leaver isn't cleared while a request is on its way to it" {
   expect high.arc() == Arc { after: 50, through: 50 } and high.successor() == node(50)
   expect low.submit(7, "late") fails :not_in_ring
   expect low.leave() fails :not_in_ring
+  expect low.refresh() fails :not_in_ring
 }
 
 test "a leaver's request for some other key may arrive after its arc" {
@@ -213,6 +215,42 @@ test "asking to leave twice is the same as asking once" {
   before = low
   low.leave()
   expect low == before
+}
+
+// Carries messages both ways until there are none, and ignores the other events.
+fn exchange(edit a: TestPeer, edit b: TestPeer) {
+  while not (a.events.is_empty() and b.events.is_empty()) {
+    if a.next_event() is some(:send(_, message)) { b.receive(message) }
+    if b.next_event() is some(:send(_, message)) { a.receive(message) }
+  }
+}
+
+// Returns the peers 20 and 50, each with a shortcut to the other.
+fn refreshed_ring_of_two() -> (TestPeer, TestPeer) {
+  var (low, high) = ring_of_two()
+  low.refresh()
+  high.refresh()
+  exchange(edit low, edit high)
+  expect low.shortcuts() == [node(50)] and high.shortcuts() == [node(20)]
+  (low, high)
+}
+
+test "a lone peer's refresh ends at once, with no message" (id: Key) {
+  var peer = TestPeer.start(node(id))
+  peer.refresh()
+  expect events_of(edit peer) == [:refreshed] and peer == TestPeer.start(node(id))
+}
+
+test "refreshing again and again only changes the counts on a peer's two links" {
+  var (low, high) = refreshed_ring_of_two()
+  before = low
+  for _ in 0..100 {
+    low.refresh()
+    high.refresh()
+    exchange(edit low, edit high)
+  }
+
+  expect low == Peer { ..before, incoming: low.incoming, outgoing: low.outgoing }
 }
 
 test "a message reads back from bytes and from JSON" (message: TestMessage) {

@@ -22,6 +22,9 @@ type Body<Request: Owned, Cargo: Owned> =
   | handover(Node, Key, Cargo)  // The arc after this peer and through this key is now yours.
   | relink  // I'm your successor now.
   | close(Int)  // I sent this many messages on the old route, and will send no more.
+  | offer  // I own the key that you looked up, and you now have a shortcut to me.
+  | drop(Int)  // I sent this many errands over a shortcut to you, and will send no more.
+  | withdraw  // One of your shortcuts to me is over, and I'll say no more about it.
 
 internal spec fn Message.is_knock(self) -> Bool { @body is :knock }
 
@@ -49,6 +52,9 @@ fn Peer.expects(self, message: Message<Request, Cargo>) -> Bool {
     :handover(predecessor, through, _) => @can_acquire(message.from, predecessor, through)
     :relink => @can_relink()
     :close(total) => @can_close_old_route(total)
+    :offer => @sweep is not none
+    :drop(total) => @can_accept_drop(message.from.address, total)
+    :withdraw => @can_accept_withdrawal(message.from)
   }
 }
 
@@ -101,5 +107,8 @@ fn Peer.handle(edit self, take message: Message<Request, Cargo>) {
     :handover(predecessor, through, cargo) => @acquire(from, predecessor, through, cargo)
     :relink => @relink(from)
     :close(total) => @old_route.total = total
+    :offer => @accept_offer(from)
+    :drop(_) => @accept_drop(from.address)
+    :withdraw => @accept_withdrawal(from)
   }
 }

@@ -4,14 +4,17 @@
 part of ring
 
 // Something that travels around the ring to the owner of a key.
-type Errand<Request: Owned> = request(Key, Request) | join(Node)
+type Errand<Request: Owned> =
+  | request(Key, Request)
+  | join(Node)
+  | lookup(Key, Node)  // That peer's refresh wants to hear from this key's owner.
 
 // One end of the link between two neighbors, with the number of messages that have passed it.
 type Link { node: Node, count: Int = 0 }
 
 fn Errand.key(self) -> Key {
   match self {
-    :request(key, _) => key
+    :request(key, _) | :lookup(key, _) => key
     :join(newcomer) => newcomer.id
   }
 }
@@ -64,6 +67,7 @@ fn Peer.dispatch(edit self, take errand: Errand<Request>) {
     :here => match take errand {
       :request(key, request) => @deliver(key, request)
       :join(newcomer) => @consider_newcomer(newcomer)
+      :lookup(_, asker) => @answer_lookup(asker)
     }
     :successor(_) => @send_clockwise(:route(errand))
     :handover(taker) => {

@@ -22,7 +22,7 @@ fn Crowd.handle_events(edit self, at: Int) {
         expect key == request
         @served += 1
       }
-      :acquired(_, _, _) | :joined | :join_refused(_) | :cleared | :leave_refused => {}
+      :acquired(_, _, _) | :joined | :join_refused(_) | :cleared | :leave_refused | :refreshed => {}
     }
   }
 }

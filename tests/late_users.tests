@@ -65,6 +65,7 @@ fn Town.read(edit self, at: Size) -> Bool {
     :joined => user.is_member = true
     :join_refused(_) | :cleared => user.may_exit = true
     :leave_refused => user.is_leaving = false
+    :refreshed => {}
   }
 
   true

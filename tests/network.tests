@@ -10,7 +10,7 @@ type Ticket = Int
 
 pub data Record { key: Key, served: List<Ticket> = [] }
 
-pub type Action = pack | submit(Key, Ticket) | leave
+pub type Action = pack | submit(Key, Ticket) | leave | refresh
 pub type Status = joining | member | refused(Refusal) | cleared
 
 pub data Envelope {
@@ -34,6 +34,7 @@ pub data Host {
   released: (Arc, Node)? = none,
   to_do: List<Action> = [],
   is_leaving: Bool = false,
+  is_refreshing: Bool = false,
 }
 
 pub data Network {
@@ -84,6 +85,16 @@ pub fn Network.plan_request(edit self, at: Size, key: Key) {
 // The host will ask to leave at some time while it's in the ring.
 pub fn Network.plan_leave(edit self, at: Size) { @hosts[at].to_do.push(:leave) }
 
+// The host will ask to refresh at some time while it's in the ring.
+pub fn Network.plan_refresh(edit self, at: Size) { @hosts[at].to_do.push(:refresh) }
+
+// Has every member of a ring at rest refresh, and checks what they find.
+pub fn Network.refresh_all(edit self) {
+  for member in @members() { @act(position(member.address), :refresh) }
+  @settle()
+  @check_shortcuts_are_fresh()
+}
+
 // Returns all that could happen next.
 pub fn Network.moves(self) -> List<Move> {
   var moves = List<Move>.filled_by(@wire.size, i => :carry(i))
@@ -122,7 +133,8 @@ pub fn Network.settle(edit self) {
   @check_at_rest()
 }
 
-fn Network.act(edit self, at: Size, action: Action) {
+// The host does this now.
+pub fn Network.act(edit self, at: Size, action: Action) {
   edit host = @hosts[at]
   match action {
     :pack => {
@@ -144,6 +156,10 @@ fn Network.act(edit self, at: Size, action: Action) {
     :leave => {
       host.peer.leave()
       host.is_leaving = true
+    }
+    :refresh => {
+      host.peer.refresh()
+      host.is_refreshing = true
     }
   }
 
@@ -198,6 +214,10 @@ fn Network.handle_events(edit self, at: Size, cause: Node, fair_refusal: Refusal
         expect host.is_leaving
         host.is_leaving = false
         was_refused_leave = true
+      }
+      :refreshed => {
+        expect host.is_refreshing and host.status is :member
+        host.is_refreshing = false
       }
     }
   }
@@ -264,13 +284,32 @@ pub fn Network.check_at_rest(self) {
 
   var served = List<(Key, Ticket)>()
   for host in @hosts {
-    expect host.status is not :joining and not host.is_leaving
+    expect host.status is not :joining and not host.is_leaving and not host.is_refreshing
     for record in host.records {
       for ticket in record.served { served.push((record.key, ticket)) }
     }
   }
 
   expect served.sorted() == @accepted.sorted()
+}
+
+pub fn Network.check_shortcuts_are_fresh(self) {
+  members = @members()
+  for member in members {
+    expect @hosts[position(member.address)].peer.shortcuts() == fresh_shortcuts(member, members)
+  }
+}
+
+// A plain model of a refresh, which finds the owner of each of the 64 keys. The members are sorted.
+pub fn fresh_shortcuts(me: Node, members: [Node]) -> List<Node> {
+  var owners = List<Node>()
+  for power in 0..64 {
+    key = me.id +% (Key(1) << power)
+    owner = members.first_where(member => member.id >= key) else members[0]
+    if owner != me { owners.push_unique(owner) }
+  }
+
+  owners
 }
 
 // Returns the ring's members in the order of their identifiers.

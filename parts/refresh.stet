@@ -1,0 +1,46 @@
+// Finds a peer's shortcuts. A refresh works its way clockwise, with one lookup on its way at a
+// time. A key's owner also owns every key from there up to its identifier, so those need no lookup.
+
+part of ring
+
+// A refresh that's under way.
+type Sweep {
+  // The shortcuts up to and including this identifier are new.
+  reached: Key,
+}
+
+// Returns the first of the keys 1, 2, 4, … 2^63 steps from `origin` that's further than `reached`.
+fn key_beyond(origin: Key, reached: Key) -> Key? {
+  power = (reached -% origin).bit_width()
+  if power < 64 { origin +% (Key(1) << power) } else { none }
+}
+
+fn Peer.sweep_from(edit self, reached: Key) {
+  @sweep = Sweep { reached }
+  key = key_beyond(@me.id, reached) else return @end_sweep(reached)
+  @dispatch(:lookup(key, @me))
+}
+
+// No other peer owns one of the keys that are left.
+fn Peer.end_sweep(edit self, reached: Key) {
+  @drop_shortcuts(Arc { after: reached, through: @me.id })
+  @sweep = none
+  @events.push_back(:refreshed)
+}
+
+// This peer owns the key that a refresh is looking for.
+fn Peer.answer_lookup(edit self, asker: Node) {
+  if asker == @me and @sweep is some(sweep) {
+    @end_sweep(sweep.reached)
+  } else {
+    @offer_shortcut(asker.address)
+  }
+}
+
+// A shortcut that's found again is replaced like any other, since its target has counted an offer.
+fn Peer.accept_offer(edit self, take owner: Node) {
+  sweep = @sweep else panic("an offer is only expected during a refresh")
+  @drop_shortcuts(Arc { after: sweep.reached, through: owner.id })
+  @held.links.push(Link { node: owner })
+  @sweep_from(owner.id)
+}
