@@ -40,7 +40,7 @@ pub type Hop =
   | handover(Node)  // The key is on its way to that peer, where its requests wait for it.
 
 // Why a call was refused. A call that's refused changes nothing.
-pub type Problem = not_in_ring | nothing_released | unexpected_message
+pub type Problem = not_in_ring | nothing_released | unexpected_message | leaving
 
 pub Problem is Bytes
 pub Problem is Json
@@ -51,6 +51,7 @@ Problem is Shown {
       :not_in_ring => "the peer isn't in a ring"
       :nothing_released => "the peer has no released arc to hand over"
       :unexpected_message => "the peer wasn't expecting that message"
+      :leaving => "the peer has asked to leave its ring"
     }
   }
 }
@@ -121,7 +122,8 @@ pub fn Peer.join(take me: Node, contact: Str) -> Peer<Request, Cargo> {
 }
 
 // Asks to leave the ring. The answer is the event `cleared` or `leave_refused`, and until then the
-// peer has to be run as usual. Asking again in the meantime does nothing.
+// peer has to be run as usual. Asking again in the meantime does nothing. The peer gives up its
+// shortcuts, and has the others drop theirs to it.
 pub fn Peer.leave(edit self) fails Problem {
   claim terminates
   claim fails == not (old self).is_in_ring()
@@ -131,6 +133,7 @@ pub fn Peer.leave(edit self) fails Problem {
 
   if not @is_in_ring() { fail :not_in_ring }
   if @departure is not :staying { return }
+  @end_all_shortcuts()
   @departure = :queued
   @turns.push_back(:leave)
   @advance()
@@ -168,6 +171,7 @@ pub fn Peer.submit(edit self, key: Key, take request: Request) fails Problem {
 // does nothing.
 pub fn Peer.refresh(edit self) fails Problem {
   if not @is_in_ring() { fail :not_in_ring }
+  if @departure is not :staying { fail :leaving }
   if @sweep is none { @sweep_from(@me.id) }
 }
 

@@ -253,6 +253,20 @@ test "refreshing again and again only changes the counts on a peer's two links" 
   expect low == Peer { ..before, incoming: low.incoming, outgoing: low.outgoing }
 }
 
+test "an offer that's overtaken by its withdrawal never becomes a shortcut" {
+  var (low, high) = ring_of_two()
+  low.refresh()
+  pass(edit low, edit high)
+  offer = sent(edit high, 20)
+  high.leave()
+  pass(edit high, edit low)
+  expect low.next_event() is none
+
+  low.receive(offer)
+  expect low.shortcuts().is_empty() and sent(edit low, 50).body == :drop(0)
+  expect events_of(edit low) == [:refreshed] and low.is_done_with_shortcuts()
+}
+
 test "a message reads back from bytes and from JSON" (message: TestMessage) {
   expect bytes.try_decode<TestMessage>(bytes.encode(message)) == message
   expect json.try_decode<TestMessage>(json.encode(message)) == message
@@ -396,4 +410,5 @@ test "a problem says what went wrong" {
   expect "{Problem.not_in_ring}" == "the peer isn't in a ring"
   expect "{Problem.nothing_released}" == "the peer has no released arc to hand over"
   expect "{Problem.unexpected_message}" == "the peer wasn't expecting that message"
+  expect "{Problem.leaving}" == "the peer has asked to leave its ring"
 }

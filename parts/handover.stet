@@ -5,7 +5,8 @@
 // 2. It sends the `handover`, and the taker then owns the arc.
 // 3. The taker has the peer before the arc `relink` to it.
 // 4. That peer closes its route to the giver.
-// 5. Once that has drained, the giver closes its route to the taker. A leaver can now exit.
+// 5. Once that has drained, the giver closes its route to the taker. A leaver can now exit. It
+//    puts this off until its shortcuts have ended, since errands that come over them go that way.
 // 6. Once that has drained too, the taker is done.
 
 part of ring
@@ -181,6 +182,12 @@ fn Peer.is_draining(self) -> Bool { @phase is :forwarding(_) | :settling }
 
 fn Peer.can_close_old_route(self, total: Int) -> Bool {
   @is_draining() and @old_route.total is none and total >= @old_route.arrived
+}
+
+fn Peer.can_finish_handover(self) -> Bool {
+  @is_draining()
+    and @old_route.has_drained()
+    and (not @has_released_all() or @is_done_with_shortcuts())
 }
 
 // The old route has drained, so there can be no more stragglers.

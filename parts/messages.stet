@@ -23,6 +23,7 @@ type Body<Request: Owned, Cargo: Owned> =
   | relink  // I'm your successor now.
   | close(Int)  // I sent this many messages on the old route, and will send no more.
   | offer  // I own the key that you looked up, and you now have a shortcut to me.
+  | decline  // I own the key that you looked up, but I'm leaving.
   | drop(Int)  // I sent this many errands over a shortcut to you, and will send no more.
   | withdraw  // One of your shortcuts to me is over, and I'll say no more about it.
 
@@ -53,6 +54,7 @@ fn Peer.expects(self, message: Message<Request, Cargo>) -> Bool {
     :relink => @can_relink()
     :close(total) => @can_close_old_route(total)
     :offer => @sweep is not none
+    :decline => @sweep?.is_withdrawn == false
     :drop(total) => @can_accept_drop(message.from.address, total)
     :withdraw => @can_accept_withdrawal(message.from)
   }
@@ -107,7 +109,8 @@ fn Peer.handle(edit self, take message: Message<Request, Cargo>) {
     :handover(predecessor, through, cargo) => @acquire(from, predecessor, through, cargo)
     :relink => @relink(from)
     :close(total) => @old_route.total = total
-    :offer => @accept_offer(from)
+    :offer => @accept_answer(from, is_offer: true)
+    :decline => @accept_answer(from, is_offer: false)
     :drop(_) => @accept_drop(from.address)
     :withdraw => @accept_withdrawal(from)
   }

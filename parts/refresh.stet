@@ -7,6 +7,8 @@ part of ring
 type Sweep {
   // The shortcuts up to and including this identifier are new.
   reached: Key,
+  // Whether a `withdraw` has overtaken the offer that answers its lookup.
+  is_withdrawn: Bool = false,
 }
 
 // Returns the first of the keys 1, 2, 4, … 2^63 steps from `origin` that's further than `reached`.
@@ -21,7 +23,7 @@ fn Peer.sweep_from(edit self, reached: Key) {
   @dispatch(:lookup(key, @me))
 }
 
-// No other peer owns one of the keys that are left.
+// Ends the refresh, and drops the shortcuts that are further than `reached`.
 fn Peer.end_sweep(edit self, reached: Key) {
   @drop_shortcuts(Arc { after: reached, through: @me.id })
   @sweep = none
@@ -32,15 +34,23 @@ fn Peer.end_sweep(edit self, reached: Key) {
 fn Peer.answer_lookup(edit self, asker: Node) {
   if asker == @me and @sweep is some(sweep) {
     @end_sweep(sweep.reached)
-  } else {
+  } else if @departure is :staying {
     @offer_shortcut(asker.address)
+  } else {
+    @send(asker.address, :decline)
   }
 }
 
 // A shortcut that's found again is replaced like any other, since its target has counted an offer.
-fn Peer.accept_offer(edit self, take owner: Node) {
-  sweep = @sweep else panic("an offer is only expected during a refresh")
+fn Peer.accept_answer(edit self, take owner: Node, is_offer: Bool) {
+  sweep = @sweep else panic("an answer is only expected during a refresh")
   @drop_shortcuts(Arc { after: sweep.reached, through: owner.id })
-  @held.links.push(Link { node: owner })
-  @sweep_from(owner.id)
+  if sweep.is_withdrawn {
+    @send(owner.address, :drop(0))
+  } else if is_offer {
+    @held.links.push(Link { node: owner })
+  }
+
+  // A leaver's refresh is cut short, and keeps nothing.
+  if @departure is :staying { @sweep_from(owner.id) } else { @end_sweep(@me.id) }
 }

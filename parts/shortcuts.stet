@@ -18,7 +18,22 @@ type Held {
 }
 
 // The target's ends of the shortcuts that lead to a peer.
-type Offered { holders: Tally = Tally() }
+type Offered {
+  holders: Tally = Tally(),
+  // The holders that have been sent a `withdraw`, and haven't answered.
+  withdrawn: Tally = Tally(),
+}
+
+fn Held.find(self, target: Node) -> Size? { @links.find_where(link => link.node == target) }
+
+fn Held.is_empty(self) -> Bool { @links.is_empty() and @dropped.is_empty() }
+
+fn Offered.is_empty(self) -> Bool { @holders.is_empty() and @withdrawn.is_empty() }
+
+// Whether nothing to do with a shortcut or a refresh can still be sent to this peer.
+fn Peer.is_done_with_shortcuts(self) -> Bool {
+  @held.is_empty() and @offered.is_empty() and @sweep is none
+}
 
 fn Peer.offer_shortcut(edit self, holder: Str) {
   @offered.holders.add(holder)
@@ -38,15 +53,33 @@ fn Peer.close_shortcut(edit self, at: Size) {
   @send(node.address, :drop(count))
 }
 
+fn Peer.end_all_shortcuts(edit self) {
+  @drop_shortcuts(Arc { after: @me.id, through: @me.id })
+  while @offered.holders.pop() is some(holder) {
+    @offered.withdrawn.add(holder)
+    @send(holder, :withdraw)
+  }
+}
+
 fn Peer.can_accept_drop(self, holder: Str, total: Int) -> Bool {
-  @offered.holders.has(holder) and total >= 0
+  (@offered.withdrawn.has(holder) or @offered.holders.has(holder)) and total >= 0
 }
 
 fn Peer.accept_drop(edit self, holder: Str) {
+  if @offered.withdrawn.has(holder) { return @offered.withdrawn.remove(holder) }
   @offered.holders.remove(holder)
   @send(holder, :withdraw)
 }
 
-fn Peer.can_accept_withdrawal(self, target: Node) -> Bool { @held.dropped.has(target.address) }
+fn Peer.can_accept_withdrawal(self, target: Node) -> Bool {
+  @held.dropped.has(target.address)
+    or @held.find(target) is not none
+    or @sweep?.is_withdrawn == false
+}
 
-fn Peer.accept_withdrawal(edit self, target: Node) { @held.dropped.remove(target.address) }
+fn Peer.accept_withdrawal(edit self, target: Node) {
+  if @held.dropped.has(target.address) { return @held.dropped.remove(target.address) }
+  if @held.find(target) is some(at) { return @close_shortcut(at) }
+  edit sweep = @sweep else panic("only a refresh's offer can be overtaken")
+  sweep.is_withdrawn = true
+}

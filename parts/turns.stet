@@ -100,7 +100,7 @@ fn Peer.advance(edit self) {
   claim if (old self).is_valid() { @keeps_order_of(old self) and @admits_oldest_of(old self) }
   claim if (old self).is_valid() { @carries_on_from(old self) }
 
-  if @is_draining() and @old_route.has_drained() { @finish_handover() }
+  if @can_finish_handover() { @finish_handover() }
   while @phase is :idle and @turns.pop_front() is some(turn) {
     invariant if (old self).is_valid() { @is_valid() and @has_same_tokens(old self) }
     invariant if (old self).is_tidy() { @is_tidy() }

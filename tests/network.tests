@@ -157,6 +157,7 @@ pub fn Network.act(edit self, at: Size, action: Action) {
       host.peer.leave()
       host.is_leaving = true
     }
+    :refresh if host.is_leaving => expect host.peer.refresh() fails :leaving
     :refresh => {
       host.peer.refresh()
       host.is_refreshing = true
@@ -207,6 +208,7 @@ fn Network.handle_events(edit self, at: Size, cause: Node, fair_refusal: Refusal
       }
       :cleared => {
         expect host.is_leaving and host.records.is_empty() and not host.to_do.has(:pack)
+        expect not host.is_refreshing
         host.is_leaving = false
         host.status = :cleared
       }
@@ -241,6 +243,11 @@ fn Host.fair_refusal(self) -> Refusal? {
 // Checks that the peer says the same as its events did.
 fn Host.check_peer(self, watched: [Key]) {
   expect @peer.is_in_ring() == (@status is :member)
+
+  distances = @peer.shortcuts().map(target => target.id -% @peer.me.id)
+  for i, distance in distances { expect distance > (distances.get(i - 1) else 0) }
+  expect distances.is_empty() or (@status is :member and not @is_leaving)
+
   for key in watched {
     has_record = @records.any(record => record.key == key)
     expect @peer.owns(key) == has_record
@@ -269,6 +276,9 @@ pub fn Network.check(self) {
 
   members = @members()
   for i in 1..members.size { expect members[i - 1].id != members[i].id }
+  for host in @hosts {
+    expect host.peer.shortcuts().all(target => members.has(target))
+  }
 }
 
 // Checks the rules that hold when nothing more can happen.

@@ -1,7 +1,8 @@
 // Worked examples of shortcuts. Peers are named by their identifiers.
 
+import random
 import ring { Key, Node }
-import ./network { Action, Network, position }
+import ./network { Action, Envelope, Network, position }
 
 const top = u64.max_value()
 const eight: List<Key> = [0, 10, 20, 30, 40, 50, 60, 70]
@@ -23,6 +24,27 @@ fn act(edit network: Network, id: Key, action: Action) { network.act(host_of(net
 
 fn shortcuts_of(network: Network, id: Key) -> List<Key> {
   network.hosts[host_of(network, id)].peer.shortcuts().map(target => target.id)
+}
+
+// Takes the newest message off the wire.
+fn hold_back(edit network: Network) -> Envelope {
+  network.wire.pop() else panic("nothing was sent")
+}
+
+fn carry_the_rest(edit network: Network) {
+  while network.moves().first() is some(move) {
+    _ = network.make(move)
+    network.check()
+  }
+}
+
+fn settle_at_random(edit network: Network, edit rng: random.Rng) {
+  while rng.choice(network.moves()) is some(move) {
+    _ = network.make(move)
+    network.check()
+  }
+
+  network.check_at_rest()
 }
 
 test "a peer's shortcuts are the owners of its 64 keys, nearest first" {
@@ -75,4 +97,53 @@ test "asking to refresh during a refresh does nothing" {
   before = network
   act(edit network, 0, :refresh)
   expect network == before
+}
+
+test "a refresh skips a peer that has asked to leave" {
+  var network = Network.new(eight, watched)
+  act(edit network, 40, :leave)
+  reserve = hold_back(edit network)
+  act(edit network, 0, :refresh)
+  carry_the_rest(edit network)
+  expect shortcuts_of(network, 0) == [10, 20, 70] and not network.hosts[0].is_refreshing
+
+  network.wire.push(reserve)
+  network.settle()
+}
+
+test "a leaver's shortcuts end in both directions, and don't come back with its node" {
+  var network = refreshed(eight)
+  act(edit network, 40, :leave)
+  network.settle()
+  network.join(40, contact: 0, replacing: 4)
+  network.settle()
+  expect shortcuts_of(network, 40).is_empty()
+  expect eight.all(id => not shortcuts_of(network, id).has(40))
+}
+
+test "a leaver's refresh ends before it's cleared, and it isn't written to again" (seed: u64) {
+  var network = refreshed(eight), rng = random.new(seed)
+
+  // The network checks that just the last call is refused.
+  for action in [Action.refresh, :refresh, :leave, :refresh] { act(edit network, 0, action) }
+  settle_at_random(edit network, edit rng)
+  expect network.hosts[0].status is :cleared
+
+  act(edit network, 40, :leave)
+  settle_at_random(edit network, edit rng)
+  expect network.hosts[4].status is :cleared
+}
+
+test "when every peer refreshes and leaves at once, one stays with no shortcuts" (seed: u64) {
+  var network = refreshed(eight), rng = random.new(seed)
+  for action in [Action.refresh, :leave] {
+    for id in eight { act(edit network, id, action) }
+  }
+
+  settle_at_random(edit network, edit rng)
+  [last] = network.members() else panic("just one peer has to stay")
+  expect shortcuts_of(network, last.id).is_empty()
+
+  act(edit network, last.id, :refresh)
+  expect network.wire.is_empty() and not network.hosts[host_of(network, last.id)].is_refreshing
 }
