@@ -30,6 +30,13 @@ internal fn Arc.can_split_at(self, key: Key) -> Bool {
   @has(key) and key != @through
 }
 
+// The number of clockwise steps from one key to another, which is 0 from a key to itself.
+internal fn distance(from: Key, to: Key) -> u64 {
+  claim result == if from == to { 0 } else { steps(from, to) }
+
+  to -% from
+}
+
 pub Arc is Bytes
 pub Arc is Json
 

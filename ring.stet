@@ -10,7 +10,7 @@ part parts/tokens, parts/tidy, parts/story, parts/tickets, parts/lemmas
 
 import bytes { Bytes }
 import json { Json }
-import ./arc as arcs
+import ./arc as arcs { distance }
 import ./tally { Tally }
 
 pub type Key = arcs.Key
@@ -38,6 +38,7 @@ pub type Hop =
   | here  // This peer owns the key.
   | successor(Node)
   | handover(Node)  // The key is on its way to that peer, where its requests wait for it.
+  | shortcut(Node)  // That peer gets nearer to the key than the successor does, without passing it.
 
 // Why a call was refused. A call that's refused changes nothing.
 pub type Problem = not_in_ring | nothing_released | unexpected_message | leaving
@@ -157,7 +158,8 @@ pub fn Peer.submit(edit self, key: Key, take request: Request) fails Problem {
   claim if (old self).next_hop(key) is some(hop) {
     @events.size == old @events.size + 1 and match @events.items().last() {
       some(:deliver(_, _)) => hop is :here
-      some(:send(to, _)) => hop is :successor(node) | :handover(node) and to == node.address
+      some(:send(to, _)) =>
+        hop is :successor(node) | :handover(node) | :shortcut(node) and to == node.address
       else => false
     }
   }
@@ -303,5 +305,5 @@ pub fn Peer.successor(self) -> Node? {
 
 // Returns the peers that this one has shortcuts to, nearest first going clockwise.
 pub fn Peer.shortcuts(self) -> List<Node> {
-  @held.links.map(link => link.node).sorted_by(node => node.id -% @me.id)
+  @held.links.map(link => link.node).sorted_by(node => distance(@me.id, node.id))
 }

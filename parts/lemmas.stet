@@ -63,7 +63,7 @@ internal spec fn Message.ticket_of_receiver(self, to: Text) -> Ticket? {
   }
 
   match @body {
-    :knock | :offer | :decline | :drop(_) | :withdraw => none
+    :knock | :offer | :decline | :shortcut(_) | :drop(_) | :withdraw => none
     :refuse(_) => :admission(to)
     :route(_) | :straggler(_) | :reserve => :traffic(to)
     :grant => :link(to, @from.address)

@@ -24,6 +24,7 @@ type Body<Request: Owned, Cargo: Owned> =
   | close(Int)  // I sent this many messages on the old route, and will send no more.
   | offer  // I own the key that you looked up, and you now have a shortcut to me.
   | decline  // I own the key that you looked up, but I'm leaving.
+  | shortcut(Errand<Request>)  // An errand goes over a shortcut.
   | drop(Int)  // I sent this many errands over a shortcut to you, and will send no more.
   | withdraw  // One of your shortcuts to me is over, and I'll say no more about it.
 
@@ -55,6 +56,7 @@ fn Peer.expects(self, message: Message<Request, Cargo>) -> Bool {
     :close(total) => @can_close_old_route(total)
     :offer => @sweep is not none
     :decline => @sweep?.is_withdrawn == false
+    :shortcut(_) => not @offered.is_empty()
     :drop(total) => @can_accept_drop(message.from.address, total)
     :withdraw => @can_accept_withdrawal(message.from)
   }
@@ -111,7 +113,11 @@ fn Peer.handle(edit self, take message: Message<Request, Cargo>) {
     :close(total) => @old_route.total = total
     :offer => @accept_answer(from, is_offer: true)
     :decline => @accept_answer(from, is_offer: false)
-    :drop(_) => @accept_drop(from.address)
+    :shortcut(errand) => {
+      @offered.overdue -= 1
+      @dispatch(errand)
+    }
+    :drop(total) => @accept_drop(from.address, total)
     :withdraw => @accept_withdrawal(from)
   }
 }

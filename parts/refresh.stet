@@ -13,7 +13,7 @@ type Sweep {
 
 // Returns the first of the keys 1, 2, 4, … 2^63 steps from `origin` that's further than `reached`.
 fn key_beyond(origin: Key, reached: Key) -> Key? {
-  power = (reached -% origin).bit_width()
+  power = distance(origin, reached).bit_width()
   if power < 64 { origin +% (Key(1) << power) } else { none }
 }
 

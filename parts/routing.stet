@@ -70,6 +70,7 @@ fn Peer.dispatch(edit self, take errand: Errand<Request>) {
       :lookup(_, asker) => @answer_lookup(asker)
     }
     :successor(_) => @send_clockwise(:route(errand))
+    :shortcut(target) => @send_over_shortcut(target, errand)
     :handover(taker) => {
       @forwarded += 1
       @send(taker.address, :straggler(errand))
@@ -86,7 +87,9 @@ fn Peer.deliver(edit self, key: Key, take request: Request) {
 fn Peer.hop(self, key: Key) -> Hop {
   if @owns(key) { return :here }
   if @transfer() is some(transfer) and transfer.arc().has(key) { return :handover(transfer.taker) }
-  :successor(@outgoing.node)
+  successor = @outgoing.node
+  at = @held.find_best(@me.id, successor.id, key) else return :successor(successor)
+  :shortcut(@held.links[at].node)
 }
 
 fn Peer.send_clockwise(edit self, take body: Body<Request, Cargo>) {

@@ -22,13 +22,34 @@ type Offered {
   holders: Tally = Tally(),
   // The holders that have been sent a `withdraw`, and haven't answered.
   withdrawn: Tally = Tally(),
+  // The errands that each `drop` has told of, less all that have arrived over shortcuts. Once every
+  // shortcut has been dropped, it's the number that are still on their way.
+  overdue: Int = 0,
 }
 
 fn Held.find(self, target: Node) -> Size? { @links.find_where(link => link.node == target) }
 
+// Finds the shortcut that goes furthest without passing the key, unless the successor does as well.
+fn Held.find_best(self, origin: Key, successor: Key, key: Key) -> Size? {
+  limit = distance(origin, key)
+  var best: Size? = none
+  var furthest = if distance(origin, successor) <= limit { distance(origin, successor) } else { 0 }
+  for at, link in @links {
+    reach = distance(origin, link.node.id)
+    if furthest < reach <= limit {
+      best = at
+      furthest = reach
+    }
+  }
+
+  best
+}
+
 fn Held.is_empty(self) -> Bool { @links.is_empty() and @dropped.is_empty() }
 
-fn Offered.is_empty(self) -> Bool { @holders.is_empty() and @withdrawn.is_empty() }
+fn Offered.is_empty(self) -> Bool {
+  @holders.is_empty() and @withdrawn.is_empty() and @overdue <= 0
+}
 
 // Whether nothing to do with a shortcut or a refresh can still be sent to this peer.
 fn Peer.is_done_with_shortcuts(self) -> Bool {
@@ -38,6 +59,12 @@ fn Peer.is_done_with_shortcuts(self) -> Bool {
 fn Peer.offer_shortcut(edit self, holder: Str) {
   @offered.holders.add(holder)
   @send(holder, :offer)
+}
+
+fn Peer.send_over_shortcut(edit self, target: Node, take errand: Errand<Request>) {
+  at = @held.find(target) else panic("a hop only names a shortcut that the peer holds")
+  @held.links[at].count += 1
+  @send(target.address, :shortcut(errand))
 }
 
 // Drops the shortcuts to the peers whose identifiers are in this arc.
@@ -62,10 +89,13 @@ fn Peer.end_all_shortcuts(edit self) {
 }
 
 fn Peer.can_accept_drop(self, holder: Str, total: Int) -> Bool {
-  (@offered.withdrawn.has(holder) or @offered.holders.has(holder)) and total >= 0
+  (@offered.withdrawn.has(holder) or @offered.holders.has(holder))
+    and total >= 0
+    and @offered.overdue.checked_add(total) is not none
 }
 
-fn Peer.accept_drop(edit self, holder: Str) {
+fn Peer.accept_drop(edit self, holder: Str, total: Int) {
+  @offered.overdue += total
   if @offered.withdrawn.has(holder) { return @offered.withdrawn.remove(holder) }
   @offered.holders.remove(holder)
   @send(holder, :withdraw)

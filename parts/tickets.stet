@@ -124,7 +124,7 @@ internal spec fn Message.holds(self, to: Text, ticket: Ticket) -> Int {
     :relink => ticket.among(:relink(from, to)) + ticket.among(:route(from))
     :close(total) =>
       ticket.among(:close(to)) + ticket.among(:route(to)) - of_traffic(to, total, ticket)
-    :offer | :decline | :drop(_) | :withdraw => 0
+    :offer | :decline | :shortcut(_) | :drop(_) | :withdraw => 0
   }
 }
 

@@ -30,7 +30,7 @@ internal spec fn Message.count(self, token: Token<Request>) -> Int { @body.count
 
 spec fn Body.count(self, token: Token<Request>) -> Int {
   match self {
-    :route(errand) | :straggler(errand) => errand.count(token)
+    :route(errand) | :straggler(errand) | :shortcut(errand) => errand.count(token)
     :handover(predecessor, through, _) => count_in_arc(predecessor.id, through, token)
     else => 0
   }

@@ -147,7 +147,7 @@ pub fn Network.act(edit self, at: Size, action: Action) {
       hop = host.peer.next_hop(key)
       host.peer.submit(key, ticket)
       @accepted.push((key, ticket))
-      if hop is some(:successor(node) | :handover(node)) {
+      if hop is some(:successor(node) | :handover(node) | :shortcut(node)) {
         some(:send(address, message)) = host.peer.next_event() else panic("no request was sent")
         expect address == node.address and position(address) != at
         @wire.push(Envelope { to: position(address), message })
@@ -257,9 +257,18 @@ fn Host.check_peer(self, watched: [Key]) {
       } else if @released is some((arc, taker)) and covers(arc, key) {
         :handover(taker)
       } else {
-        @peer.successor().map(node => Hop.successor(node))
+        @clockwise_hop(key)
       }
   }
+}
+
+// A plain model of where a request goes if its key isn't here, or being handed over from here.
+fn Host.clockwise_hop(self, key: Key) -> Hop? {
+  successor = try @peer.successor()
+  on_the_way = Arc { after: @peer.me.id, through: key }
+  choices = (@peer.shortcuts() + [successor]).filter(node => covers(on_the_way, node.id))
+  nearest = choices.min_by(node => key -% node.id) else successor
+  if nearest == successor { :successor(successor) } else { :shortcut(nearest) }
 }
 
 // Checks the rules that hold at every moment.

@@ -31,11 +31,25 @@ fn hold_back(edit network: Network) -> Envelope {
   network.wire.pop() else panic("nothing was sent")
 }
 
-fn carry_the_rest(edit network: Network) {
+// Returns the peers that the messages went to.
+fn carry_the_rest(edit network: Network) -> ignorable List<Key> {
+  var path = List<Key>()
   while network.moves().first() is some(move) {
-    _ = network.make(move)
+    at = network.make(move)
+    if move is :carry(_) { path.push(network.hosts[at].peer.me.id) }
     network.check()
   }
+
+  path
+}
+
+fn submit(edit network: Network, id: Key, key: Key) {
+  act(edit network, id, :submit(key, network.accepted.size))
+}
+
+fn times_served(network: Network, id: Key, key: Key) -> Int {
+  records = network.hosts[host_of(network, id)].records
+  records.filter(record => record.key == key).sum(record => record.served.size)
 }
 
 fn settle_at_random(edit network: Network, edit rng: random.Rng) {
@@ -55,9 +69,14 @@ test "a peer's shortcuts are the owners of its 64 keys, nearest first" {
 }
 
 test "shortcuts go past the end of the key space" {
-  network = refreshed([0, 2, 3, 5, 100, top])
+  var network = refreshed([0, 2, 3, 5, 100, top])
   expect shortcuts_of(network, top) == [0, 2, 3, 100]
+  submit(edit network, top, 4)
+  expect carry_the_rest(edit network) == [3, 5]
+
   expect shortcuts_of(network, 5) == [100, top]
+  submit(edit network, 5, 3)
+  expect carry_the_rest(edit network) == [top, 3]
 }
 
 // Each peer is on one of the first one's 64 keys, or just beside it.
@@ -146,4 +165,76 @@ test "when every peer refreshes and leaves at once, one stays with no shortcuts"
 
   act(edit network, last.id, :refresh)
   expect network.wire.is_empty() and not network.hosts[host_of(network, last.id)].is_refreshing
+}
+
+test "the next hop is the peer that's furthest without passing the key" {
+  network = refreshed(eight)
+  peer = network.hosts[0].peer
+  expect peer.next_hop(each(0, 71)) == :here
+  expect peer.next_hop(each(5, 19)) == :successor(node(network, 10))
+  expect peer.next_hop(each(20, 39)) == :shortcut(node(network, 20))
+  expect peer.next_hop(65) == :shortcut(node(network, 40))
+  expect peer.next_hop(70) == :shortcut(node(network, 70))
+}
+
+test "a request takes three messages over shortcuts, and seven without" {
+  var network = Network.new(eight, watched)
+  submit(edit network, 0, 65)
+  expect carry_the_rest(edit network) == eight[1..]
+
+  network.refresh_all()
+  submit(edit network, 0, 65)
+  expect carry_the_rest(edit network) == [40, 60, 70] and times_served(network, 70, 65) == 2
+}
+
+test "a join goes over shortcuts too" {
+  var network = refreshed(eight)
+  network.join(40, contact: 0)
+  expect carry_the_rest(edit network) == [0, 40, 40]
+  expect network.hosts[8].status == :refused(:duplicate_id)
+}
+
+test "a leaver waits for a request that's on a shortcut" {
+  var network = refreshed(eight)
+  submit(edit network, 0, 65)
+  slow = hold_back(edit network)
+  act(edit network, 40, :leave)
+  carry_the_rest(edit network)
+  expect network.hosts[4].status is :member and network.hosts[5].peer.owns(40)
+
+  network.wire.push(slow)
+  network.settle()
+  expect times_served(network, 70, 65) == 1 and network.hosts[4].status is :cleared
+  expect shortcuts_of(network, 0) == [10, 20, 70]
+
+  network.join(40, contact: 0, replacing: 4)
+  network.settle()
+  expect shortcuts_of(network, 0) == [10, 20, 70]
+
+  act(edit network, 0, :refresh)
+  network.settle()
+  expect shortcuts_of(network, 0) == [10, 20, 40, 70]
+}
+
+test "a leaver waits for a request that's on a shortcut which a refresh has dropped" {
+  var network = refreshed(eight)
+  network.join(35, contact: 0)
+  network.settle()
+  expect shortcuts_of(network, 0) == [10, 20, 40, 70]
+  submit(edit network, 0, 33)
+  expect carry_the_rest(edit network) == [20, 30, 35]
+
+  submit(edit network, 0, 65)
+  slow = hold_back(edit network)
+  expect slow.to == host_of(network, 40)
+  act(edit network, 0, :refresh)
+  carry_the_rest(edit network)
+  act(edit network, 40, :leave)
+  carry_the_rest(edit network)
+  expect network.hosts[4].status is :member
+
+  network.wire.push(slow)
+  network.settle()
+  expect times_served(network, 70, 65) == 1 and network.hosts[4].status is :cleared
+  expect shortcuts_of(network, 0) == [10, 20, 35, 70]
 }
