@@ -58,7 +58,7 @@ fn Peer.expects(self, message: Message<Request, Cargo>) -> Bool {
     :decline => @sweep?.is_withdrawn == false
     :shortcut(_) => not @offered.is_empty()
     :drop(total) => @can_accept_drop(message.from.address, total)
-    :withdraw => @can_accept_withdrawal(message.from)
+    :withdraw => @can_accept_withdrawal(message.from.address)
   }
 }
 
@@ -118,6 +118,6 @@ fn Peer.handle(edit self, take message: Message<Request, Cargo>) {
       @dispatch(errand)
     }
     :drop(total) => @accept_drop(from.address, total)
-    :withdraw => @accept_withdrawal(from)
+    :withdraw => @accept_withdrawal(from.address)
   }
 }

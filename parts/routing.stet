@@ -70,7 +70,7 @@ fn Peer.dispatch(edit self, take errand: Errand<Request>) {
       :lookup(_, asker) => @answer_lookup(asker)
     }
     :successor(_) => @send_clockwise(:route(errand))
-    :shortcut(target) => @send_over_shortcut(target, errand)
+    :shortcut(target) => @send_over_shortcut(target.address, errand)
     :handover(taker) => {
       @forwarded += 1
       @send(taker.address, :straggler(errand))

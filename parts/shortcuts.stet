@@ -27,7 +27,7 @@ type Offered {
   overdue: Int = 0,
 }
 
-fn Held.find(self, target: Node) -> Size? { @links.find_where(link => link.node == target) }
+fn Held.find(self, target: Str) -> Size? { @links.find_where(link => link.node.address == target) }
 
 // Finds the shortcut that goes furthest without passing the key, unless the successor does as well.
 fn Held.find_best(self, origin: Key, successor: Key, key: Key) -> Size? {
@@ -61,10 +61,10 @@ fn Peer.offer_shortcut(edit self, holder: Str) {
   @send(holder, :offer)
 }
 
-fn Peer.send_over_shortcut(edit self, target: Node, take errand: Errand<Request>) {
+fn Peer.send_over_shortcut(edit self, target: Str, take errand: Errand<Request>) {
   at = @held.find(target) else panic("a hop only names a shortcut that the peer holds")
   @held.links[at].count += 1
-  @send(target.address, :shortcut(errand))
+  @send(target, :shortcut(errand))
 }
 
 // Drops the shortcuts to the peers whose identifiers are in this arc.
@@ -101,14 +101,12 @@ fn Peer.accept_drop(edit self, holder: Str, total: Int) {
   @send(holder, :withdraw)
 }
 
-fn Peer.can_accept_withdrawal(self, target: Node) -> Bool {
-  @held.dropped.has(target.address)
-    or @held.find(target) is not none
-    or @sweep?.is_withdrawn == false
+fn Peer.can_accept_withdrawal(self, target: Str) -> Bool {
+  @held.dropped.has(target) or @held.find(target) is not none or @sweep?.is_withdrawn == false
 }
 
-fn Peer.accept_withdrawal(edit self, target: Node) {
-  if @held.dropped.has(target.address) { return @held.dropped.remove(target.address) }
+fn Peer.accept_withdrawal(edit self, target: Str) {
+  if @held.dropped.has(target) { return @held.dropped.remove(target) }
   if @held.find(target) is some(at) { return @close_shortcut(at) }
   edit sweep = @sweep else panic("only a refresh's offer can be overtaken")
   sweep.is_withdrawn = true

@@ -238,3 +238,28 @@ test "a leaver waits for a request that's on a shortcut which a refresh has drop
   expect times_served(network, 70, 65) == 1 and network.hosts[4].status is :cleared
   expect shortcuts_of(network, 0) == [10, 20, 35, 70]
 }
+
+// The two withdrawals come from one address, and the first to arrive is taken for the older.
+test "a departed peer's last word may be overtaken by that of a newcomer at its address" {
+  var network = refreshed([0, 40])
+  network.join(35, contact: 0)
+  network.settle()
+  act(edit network, 0, :refresh)
+  for _ in ["lookup", "offer", "drop"] { _ = network.make(:carry(0)) }
+  withdrawal = hold_back(edit network)
+  act(edit network, 40, :leave)
+  carry_the_rest(edit network)
+  expect network.hosts[1].status is :cleared
+
+  network.join(70, contact: 0, replacing: 1)
+  carry_the_rest(edit network)
+  act(edit network, 0, :refresh)
+  carry_the_rest(edit network)
+  expect shortcuts_of(network, 0) == [35, 70]
+
+  act(edit network, 70, :leave)
+  carry_the_rest(edit network)
+  network.wire.push(withdrawal)
+  network.settle()
+  expect network.hosts[1].status is :cleared
+}
