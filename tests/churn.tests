@@ -50,6 +50,25 @@ test "the rules hold through random joins, leaves and requests" (seed: u64) {
   network.check_at_rest()
 }
 
+test "the rules hold when peers refresh as the ring changes" (seed: u64) {
+  var rng = random.new(seed), network = Network.new(ids, watched)
+  pace = 2 + rng.below(16)
+  for _ in 0..1000 {
+    if rng.below(pace) > 0 and step(edit network, edit rng) { continue }
+    add_work(edit network, edit rng)
+    members = network.members()
+    network.plan_refresh(position(members[rng.below(members.size)].address))
+  }
+
+  while step(edit network, edit rng) {}
+  network.check_at_rest()
+
+  // A shortcut that was miscounted would now keep one of its ends from leaving.
+  network.refresh_all()
+  for member in network.members() { network.plan_leave(position(member.address)) }
+  network.settle()
+}
+
 test "of many newcomers at once, one gets in for each identifier" (seed: u64) {
   var rng = random.new(seed), network = Network.new([40], watched)
   for id in ids + ids { network.join(id, contact: 0) }

@@ -119,3 +119,57 @@ test "two newcomers join as two peers leave" {
   network.join(each(5, 15, 25), contact: each(1, 2))
   explore(network)
 }
+
+fn refreshed(ids: [Key]) -> Network {
+  var network = Network.new(ids, watched)
+  network.refresh_all()
+  network
+}
+
+test "two peers refresh and leave, with or without shortcuts already" {
+  set_time_limit(120s)
+  var network = each(Network.new([10, 20], watched), refreshed([10, 20]))
+  for at in 0..2 {
+    network.plan_refresh(at)
+    network.plan_leave(at)
+  }
+
+  explore(network)
+}
+
+// The request goes over the shortcut from 10 to 30, for as long as that's there.
+test "any peer leaves as a shortcut is used and refreshed" {
+  set_time_limit(120s)
+  var network = refreshed([10, 20, 30])
+  network.plan_request(0, 30)
+  network.plan_refresh(0)
+  network.plan_leave(each(0..3))
+  explore(network)
+}
+
+test "both ends of a shortcut leave as it's used" {
+  set_time_limit(120s)
+  var network = Network.new([10, 20, 30], watched)
+  network.plan_refresh(0)
+  network.settle()
+  network.plan_request(0, 30)
+  for at in [0, 2] { network.plan_leave(at) }
+  explore(network)
+}
+
+test "a newcomer joins as a peer refreshes and another leaves" {
+  set_time_limit(120s)
+  var network = Network.new([10, 20, 30], watched)
+  network.plan_refresh(0)
+  network.plan_leave(2)
+  network.join(each(15, 30, 35), contact: 0)
+  explore(network)
+}
+
+test "a peer refreshes twice as its target leaves" {
+  set_time_limit(120s)
+  var network = refreshed([10, 20])
+  for _ in 0..2 { network.plan_refresh(0) }
+  network.plan_leave(1)
+  explore(network)
+}

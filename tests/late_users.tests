@@ -21,6 +21,7 @@ type User {
   is_member: Bool = false,
   is_leaving: Bool = false,
   may_exit: Bool = false,
+  is_refreshing: Bool = false,
 }
 
 // An address is a position in `users`.
@@ -63,9 +64,15 @@ fn Town.read(edit self, at: Size) -> Bool {
     }
     :acquired(_, _, totals) => user.totals.append(totals)
     :joined => user.is_member = true
-    :join_refused(_) | :cleared => user.may_exit = true
+    :join_refused(_) | :cleared => {
+      expect not user.is_refreshing
+      user.may_exit = true
+    }
     :leave_refused => user.is_leaving = false
-    :refreshed => {}
+    :refreshed => {
+      expect user.is_refreshing
+      user.is_refreshing = false
+    }
   }
 
   true
@@ -121,6 +128,13 @@ fn Town.add_work(edit self, at: Size) {
   }
 }
 
+fn Town.refresh(edit self, at: Size) {
+  edit user = @users[at] else return
+  if not user.peer.is_in_ring() or user.is_refreshing { return }
+  user.peer.refresh() catch :leaving { return }
+  user.is_refreshing = true
+}
+
 fn Town.settle(edit self) {
   loop {
     for at in 0..address_count {
@@ -133,10 +147,12 @@ fn Town.settle(edit self) {
 
 test "users that read their events late lose nothing, and get every answer" (seed: u64) {
   var town = Town(seed)
+  has_refreshes = each(false, true)
   pace = 20 + town.rng.below(100)
   for _ in 0..20_000 {
     at = town.rng.below(address_count)
     if town.rng.below(pace) == 0 { town.add_work(at) }
+    if has_refreshes and town.rng.below(pace) == 0 { town.refresh(at) }
     match town.rng.below(6) {
       0 => _ = town.pack(at)
       1 => _ = town.carry()
@@ -148,7 +164,7 @@ test "users that read their events late lose nothing, and get every answer" (see
 
   var totals = Totals()
   for user in town.users.filter_map(user => user) {
-    expect user.is_member and not user.is_leaving
+    expect user.is_member and not user.is_leaving and not user.is_refreshing
     expect user.totals.all(entry => user.peer.owns(entry.0))
     totals.extend(user.totals)
   }

@@ -263,3 +263,23 @@ test "a departed peer's last word may be overtaken by that of a newcomer at its 
   network.settle()
   expect network.hosts[1].status is :cleared
 }
+
+test "endless refreshes and requests don't put off a leave" {
+  var network = refreshed(eight)
+  leaver = each(0..eight.size)
+  for round in 0..30 {
+    if round == 10 { network.act(leaver, :leave) }
+    for member in network.members() {
+      act(edit network, member.id, :refresh)
+      for key in watched { submit(edit network, member.id, key) }
+    }
+
+    // Each message takes one round, so there are always more on their way.
+    for _ in 0..network.wire.size { _ = network.make(:carry(0)) }
+    if not network.hosts[leaver].to_do.is_empty() { _ = network.make(:act(leaver, 0)) }
+    network.check()
+  }
+
+  expect network.hosts[leaver].status is :cleared
+  network.settle()
+}
