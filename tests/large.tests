@@ -2,6 +2,7 @@
 
 import random
 import ring { Arc, Key, Message, Node, Peer }
+import ./network { fresh_shortcuts }
 
 const peer_count = 400
 
@@ -10,6 +11,7 @@ type Crowd {
   peers: List<Peer<Key, Int>> = [],
   wire: List<(Int, Message<Key, Int>)> = [],
   served: Int = 0,
+  carried: Int = 0,
 }
 
 fn Crowd.handle_events(edit self, at: Int) {
@@ -32,6 +34,7 @@ fn Crowd.settle(edit self, edit rng: random.Rng) {
   while not @wire.is_empty() {
     (to, message) = @wire.swap_remove(rng.below(@wire.size))
     @peers[to].receive(message)
+    @carried += 1
     @handle_events(to)
   }
 }
@@ -59,4 +62,38 @@ test "hundreds of peers join at once, and then leave at once" {
 
   crowd.settle(edit rng)
   expect crowd.peers.count(peer => peer.is_in_ring()) == 1 and crowd.served == peer_count
+}
+
+test "among 1,000 peers, a request averages at most 7 messages, and a refresh 120" {
+  set_time_limit(120s)
+  var rng = random.new(each(1, 2, 3)), crowd = Crowd {}
+  for at in 0..1000 {
+    me = Node { id: rng.next(), address: "{at}" }
+    crowd.peers.push(if at == 0 { Peer.start(me) } else { Peer.join(me, "0") })
+  }
+
+  crowd.settle(edit rng)
+  for edit peer in crowd.peers { peer.refresh() }
+  crowd.settle(edit rng)
+  members = crowd.peers.map(peer => peer.me).sorted_by(member => member.id)
+  expected = crowd.peers.map(peer => fresh_shortcuts(peer.me, members))
+  expect crowd.peers.map(peer => peer.shortcuts()) == expected
+
+  crowd.carried = 0
+  for _ in 0..2000 {
+    key = rng.next()
+    crowd.peers[rng.below(1000)].submit(key, key)
+  }
+
+  crowd.settle(edit rng)
+  expect crowd.served == 2000 and crowd.carried <= 14_000
+
+  crowd.carried = 0
+  for at in 0..1000 {
+    crowd.peers[at].refresh()
+    crowd.settle(edit rng)
+  }
+
+  expect crowd.carried <= 120_000
+  expect crowd.peers.map(peer => peer.shortcuts()) == expected
 }
