@@ -295,6 +295,15 @@ test "each kind of message is still written as it was" {
     ),
     (:relink, `"relink"`, "c0b2f5"),
     (:close(3), `{"close":3}`, "c1e81c03"),
+    (:offer, `"offer"`, "c00408"),
+    (:decline, `"decline"`, "c0d3c8"),
+    (
+      :shortcut(:lookup(7, other)),
+      `{"shortcut":{"lookup":[7,{"id":9,"address":"b"}]}}`,
+      "c178eec2d37207823905d85d416209",
+    ),
+    (:drop(3), `{"drop":3}`, "c1292403"),
+    (:withdraw, `"withdraw"`, "c0399c"),
   ]
 
   for (body, as_json, as_hex) in samples {
@@ -315,6 +324,7 @@ type Call =
   | receive(Sender, Body<Text, Text>)
   | receive_handover(Sender, Sender, Sender)
   | leave
+  | refresh
   | hand_over
   | submit(Key)
 
@@ -326,13 +336,20 @@ fn make_call(edit peer: TestPeer, call: Call) {
       body: :handover(node(after.id), through.id, "data"),
     })
     :leave => peer.leave()
+    :refresh => peer.refresh()
     :hand_over => peer.hand_over("data")
     :submit(key) => peer.submit(key, "request")
   }
 }
 
 test "a call that's out of place changes nothing, and never panics" (calls: List<Call>) {
-  var peer = each(ring_of_two().0, ring_of_two().1, join_under_way().0, join_under_way().1)
+  var peer = each(
+    ring_of_two().0,
+    ring_of_two().1,
+    join_under_way().0,
+    join_under_way().1,
+    refreshed_ring_of_two().0,
+  )
   for call in calls {
     before = peer
     make_call(edit peer, call) catch _ { expect peer == before }
@@ -361,6 +378,23 @@ test "a member refuses each message that doesn't fit its state" {
   pass(edit low, edit high)
   pass(edit high, edit low)
   expect_refused(low, 30, :relink)
+}
+
+test "a message about a shortcut or a refresh that isn't there is refused" {
+  expect_refused(ring_of_two().0, 50, :shortcut(:request(7, "stray")))
+
+  var (low, _) = refreshed_ring_of_two()
+  expect_refused(low, 50, :offer)
+  expect_refused(low, 50, :decline)
+  expect_refused(low, 50, :drop(-1))
+  expect_refused(low, 99, :drop(0))
+  expect_refused(low, 99, :withdraw)
+
+  // One withdrawal may overtake the answer to a lookup, which then has to be an offer.
+  low.refresh()
+  low.receive(Message { from: node(99), body: :withdraw })
+  expect_refused(low, 99, :withdraw)
+  expect_refused(low, 99, :decline)
 }
 
 test "a stranger can't pass for a neighbor by having its identifier" {
