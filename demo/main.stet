@@ -29,7 +29,9 @@ fn Server.handle_events(edit self, edit network: Deque<Packet>) -> Bool {
         Console.print("  {name} takes {arc} from {giver.address}")
         for key, value in entries.values { @values[key] = value }
       }
-      :joined | :refreshed => {}
+      :joined => {}
+      :refreshed =>
+        Console.print("  {name} has shortcuts to {@peer.shortcuts().map(it => it.address)}")
       :leave_refused => Console.print("  {name} is the last one, and stays")
       :join_refused(reason) => {
         Console.print("  {name} is refused: {reason}")
@@ -81,6 +83,17 @@ fn main() {
   cluster.add(Peer.join(Node { id: 200, address: "birch" }, contact: "ash"))
   cluster.add(Peer.join(Node { id: 300, address: "cedar" }, contact: "ash"))
   cluster.add(Peer.join(Node { id: 200, address: "beech" }, contact: "ash"))
+  cluster.run()
+
+  Console.print("Now that the ring has settled, each server refreshes its shortcuts.")
+  for name in cluster.servers.keys() { cluster.peer(name).refresh() }
+  cluster.run()
+
+  if cluster.peer("ash").next_hop(300) is some(:shortcut(target)) {
+    Console.print("A value goes from ash straight to {target.address}.")
+  }
+
+  cluster.peer("ash").submit(300, Put { value: "pear" })
   cluster.run()
 
   Console.print("They all ask to leave, while a value is on its way.")

@@ -7,5 +7,9 @@ test "the last server ends up with every value" {
 
   printed = stdout.out.utf8_lossy()
   expect printed.contains("beech is refused: duplicate_id\n")
-  expect printed.ends_with("the last one, and stays\n  cedar has [\"apple\", \"fig\", \"plum\"]\n")
+  expect printed.contains("ash has shortcuts to [\"birch\", \"cedar\"]\n")
+  expect printed.contains("A value goes from ash straight to cedar.\n")
+  expect printed.ends_with(
+    "the last one, and stays\n  cedar has [\"apple\", \"fig\", \"pear\", \"plum\"]\n"
+  )
 }
