@@ -38,6 +38,8 @@ pub fn World.join(edit self, newcomer: Node, contact: Str) {
 
 pub fn World.leave(edit self, at: Size) { @peers[at].leave() }
 
+pub fn World.refresh(edit self, at: Size) { @peers[at].refresh() }
+
 pub fn World.hand_over(edit self, at: Size, cargo: Int) { @peers[at].hand_over(cargo) }
 
 pub fn World.submit(edit self, at: Size, key: Key, request: Int) {

@@ -25,6 +25,11 @@ test "the network that's proved about lets a peer join, leave and come back" {
   expect network.peers.all(peer => peer.is_in_ring())
   expect network.join(node(40, "b"), contact: "a") fails :address_in_use
 
+  for at in 0..3 { network.refresh(at) }
+  network.settle()
+  expect network.peers[0].shortcuts() == [node(20, "b"), node(30, "c")]
+
+  network.submit(0, 30, 8)
   network.submit(0, 20, 7)
   network.leave(1)
   network.settle()

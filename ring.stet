@@ -172,6 +172,12 @@ pub fn Peer.submit(edit self, key: Key, take request: Request) fails Problem {
 // replace its shortcuts. The event `refreshed` says that it has ended. Asking again before then
 // does nothing.
 pub fn Peer.refresh(edit self) fails Problem {
+  claim terminates
+  claim fails == (not (old self).is_in_ring() or (old self).departure is not :staying)
+  claim if fails or (old self).sweep is not none { identical(self, old self) }
+  claim if (old self).is_valid() { @is_valid() and @has_same_tokens(old self) }
+  claim if (old self).is_sound() { @is_sound() and @balances_with(old self) }
+
   if not @is_in_ring() { fail :not_in_ring }
   if @departure is not :staying { fail :leaving }
   if @sweep is none { @sweep_from(@me.id) }

@@ -6,7 +6,7 @@ type Count = Int where it >= 1
 internal type Tally { counts: Map<Text, Count> }
 
 internal fn Tally.new() -> Tally {
-  claim result.total() == 0
+  claim result.total() == 0 and every address: Text { result.count(address) == 0 }
 
   Tally { counts: Map() }
 }
@@ -17,6 +17,14 @@ internal spec fn Tally.total(self) -> Int {
   claim result >= 0
 
   @counts.values().sum()
+}
+
+internal spec fn Tally.count(self, address: Text) -> Int {
+  opaque
+
+  claim result >= 0
+
+  @counts.get(address) else 0
 }
 
 internal fn Tally.is_empty(self) -> Bool {
@@ -33,6 +41,9 @@ internal fn Tally.has(self, address: Str) -> Bool {
 
 internal fn Tally.add(edit self, address: Str) {
   claim @total() == (old self).total() + 1
+  claim every other: Text {
+    @count(other) == (old self).count(other) + if other == address { 1 } else { 0 }
+  }
 
   @counts[address] = (@counts.get(address) else 0) + 1
 }
@@ -41,6 +52,9 @@ internal fn Tally.add(edit self, address: Str) {
 internal fn Tally.remove(edit self, address: Str) {
   require @has(address)
   claim @total() == (old self).total() - 1
+  claim every other: Text {
+    @count(other) == (old self).count(other) - if other == address { 1 } else { 0 }
+  }
 
   count = @counts[address]
   if count == 1 { @counts.swap_remove(address) } else { @counts[address] = count - 1 }
@@ -50,6 +64,9 @@ internal fn Tally.remove(edit self, address: Str) {
 internal fn Tally.pop(edit self) -> Text? {
   claim (result is none) == (old self).is_empty()
   claim @total() == (old self).total() - if result is none { 0 } else { 1 }
+  claim every other: Text {
+    @count(other) == (old self).count(other) - if result == other { 1 } else { 0 }
+  }
 
   if @is_empty() { return none }
   address = copy @counts.key_at(0)

@@ -58,6 +58,13 @@ fn Peer.release(edit self, through: Key, take taker: Node) {
     @carries_on_from(old self)
   }
 
+  claim if (old self).phase is :idle and (old self).has_sound_links() {
+    every ticket: Ticket {
+      turn = if through == @me.id { 0 } else { of_newcomer((old taker).address, ticket) }
+      @balance(ticket) == (old self).balance(ticket) + turn
+    }
+  }
+
   predecessor = @retire_incoming(if through == @me.id { @me } else { taker })
   transfer = Transfer { taker, predecessor, through }
   @events.push_back(:released(transfer.arc(), taker))
@@ -124,6 +131,15 @@ fn Peer.acquire(edit self, giver: Node, predecessor: Node, through: Key, take ca
   }
 
   if predecessor == @me { @relink(predecessor) } else { @send(predecessor.address, :relink) }
+  prove if (old self).is_sound() and (old self).is_due_arc(giver, predecessor, through) {
+    every ticket: Ticket {
+      @balance(ticket) + (old self).label_after_arc(giver, predecessor, through).balance(ticket)
+        == (old self).balance(ticket)
+          + Handoff.of(giver, @me.address, predecessor, through).holds(ticket)
+    }
+  }
+
+  prove @carries_on_from(old self)
   @dispatch_waiting()
 }
 
@@ -136,6 +152,9 @@ fn Peer.dispatch_waiting(edit self) {
     events: @events,
     outgoing: @outgoing,
     waiting: @waiting,
+    held: @held,
+    offered: @offered,
+    sweep: @sweep,
   })
 
   claim @outgoing.node == old @outgoing.node and @waiting.is_empty()
@@ -143,6 +162,7 @@ fn Peer.dispatch_waiting(edit self) {
   claim @has_same_tokens(old self) and @balances_with(old self) and @carries_on_from(old self)
   claim (old self).admissions().is_prefix_of(@admissions())
   claim @turns_to_leave() == (old self).turns_to_leave()
+  claim @gains_no_shortcut_as_leaver(old self)
   claim @has_cleared_event() == (old self).has_cleared_event()
 
   for errand in take replace(edit @waiting, []) { @dispatch(errand) }
@@ -193,6 +213,7 @@ fn Peer.can_finish_handover(self) -> Bool {
 // The old route has drained, so there can be no more stragglers.
 fn Peer.finish_handover(edit self) {
   claim if (old self).is_draining() { @carries_on_from(old self) }
+  claim if (old self).is_sound() and (old self).can_finish_handover() { @balances_with(old self) }
 
   @old_route = OldRoute {}
   :forwarding(transfer) = replace(edit @phase, :idle) else return

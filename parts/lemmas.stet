@@ -12,11 +12,14 @@ internal spec fn Peer.is_running(self) -> Bool { @phase is not :gone }
 
 internal spec fn Peer.unread_events(self) -> [Event<Request, Cargo>] { @events.items() }
 
-// Whether the peer names this address as a next hop, or has a message for it that isn't a knock.
+// Whether the peer names this address as a next hop or a shortcut, or has a message for it that
+// isn't a knock.
 internal spec fn Peer.routes_to(self, address: Text) -> Bool {
   (@successor() is some(node) and node.address == address)
+    or (any link in @held.links { link.node.address == address })
     or (any key: Key {
-      @next_hop(key) is some(:successor(node) | :handover(node)) and node.address == address
+      @next_hop(key) is some(:successor(node) | :handover(node) | :shortcut(node))
+        and node.address == address
     })
     or (any event in @events.items() {
       event is :send(to, message) and to == address and not message.is_knock()
@@ -26,7 +29,7 @@ internal spec fn Peer.routes_to(self, address: Text) -> Bool {
 // The address of the peer that issues a ticket, if a peer does.
 internal spec fn Ticket.issuer(self) -> Text? {
   match self {
-    :admission(address) | :reservation(address) | :route(address) => address
+    :admission(address) | :reservation(address) | :route(address) | :reply(address) => address
     :link(address, _) | :taking(address, _, _) => address
     :giving(it) => it.giver
     :relink(_, _) | :close(_) | :traffic(_) | :identifier(_) => none
@@ -63,13 +66,14 @@ internal spec fn Message.ticket_of_receiver(self, to: Text) -> Ticket? {
   }
 
   match @body {
-    :knock | :offer | :decline | :shortcut(_) | :drop(_) | :withdraw => none
+    :knock => none
     :refuse(_) => :admission(to)
-    :route(_) | :straggler(_) | :reserve => :traffic(to)
+    :route(_) | :straggler(_) | :shortcut(_) | :reserve => :traffic(to)
     :grant => :link(to, @from.address)
     :handover(_, through, _) => if through == @from.id { :reservation(to) } else { :admission(to) }
     :relink => :relink(@from.address, to)
-    :close(_) => :route(to)
+    :close(_) | :drop(_) => :route(to)
+    :offer | :decline | :withdraw => :reply(to)
   }
 }
 
@@ -81,6 +85,8 @@ internal proof fn Peer.counts_its_traffic(self, address: Text) {
     @holds(:traffic(address)) >= event.holds(:traffic(address))
   }
 
+  no_item_is_above_the_sum(@held.links, link => link.holds(:route(address)))
+  no_item_is_above_the_sum(@held.links, link => link.holds(:traffic(address)))
   no_item_is_above_the_sum(@events.items(), event => event.holds(:route(address)))
   no_item_is_above_the_sum(@events.items(), event => event.holds(:traffic(address)))
 }

@@ -54,11 +54,11 @@ fn Peer.expects(self, message: Message<Request, Cargo>) -> Bool {
     :handover(predecessor, through, _) => @can_acquire(message.from, predecessor, through)
     :relink => @can_relink()
     :close(total) => @can_close_old_route(total)
-    :offer => @sweep is not none
-    :decline => @sweep?.is_withdrawn == false
-    :shortcut(_) => not @offered.is_empty()
-    :drop(total) => @can_accept_drop(message.from.address, total)
-    :withdraw => @can_accept_withdrawal(message.from.address)
+    :offer => @is_in_ring() and @sweep is not none
+    :decline => @is_in_ring() and @sweep?.is_withdrawn == false
+    :shortcut(_) => @is_in_ring() and not @offered.is_empty()
+    :drop(total) => @is_in_ring() and @can_accept_drop(message.from.address, total)
+    :withdraw => @is_in_ring() and @can_accept_withdrawal(message.from.address)
   }
 }
 

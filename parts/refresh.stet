@@ -17,6 +17,16 @@ fn key_beyond(origin: Key, reached: Key) -> Key? {
   if power < 64 { origin +% (Key(1) << power) } else { none }
 }
 
+// Whether the peer has done nothing since then but take a step of its refresh.
+spec fn Peer.has_only_swept(self, was: Peer<Request, Cargo>) -> Bool {
+  @has_same_place(was)
+    and @turns.items() == was.turns.items()
+    and (@transfer() is not none or @forwarded == was.forwarded)
+    and @has_cleared_event() == was.has_cleared_event()
+    and @gains_no_shortcut_as_leaver(was)
+    and @carries_on_from(was)
+}
+
 fn Peer.sweep_from(edit self, reached: Key) {
   @sweep = Sweep { reached }
   key = key_beyond(@me.id, reached) else return @end_sweep(reached)
@@ -32,7 +42,14 @@ fn Peer.end_sweep(edit self, reached: Key) {
 
 // This peer owns the key that a refresh is looking for.
 fn Peer.answer_lookup(edit self, asker: Node) {
-  if asker == @me and @sweep is some(sweep) {
+  claim @has_only_changed_shortcuts(old self)
+  claim if @is_in_ring() {
+    every ticket: Ticket {
+      @balance(ticket) == (old self).balance(ticket) + of_lookup(asker.address, ticket)
+    }
+  }
+
+  if asker == @me and @sweep is some(sweep) and not sweep.is_withdrawn {
     @end_sweep(sweep.reached)
   } else if @departure is :staying {
     @offer_shortcut(asker.address)
@@ -43,6 +60,18 @@ fn Peer.answer_lookup(edit self, asker: Node) {
 
 // A shortcut that's found again is replaced like any other, since its target has counted an offer.
 fn Peer.accept_answer(edit self, take owner: Node, is_offer: Bool) {
+  proved require @is_in_ring() and (is_offer or @sweep?.is_withdrawn == false)
+  claim @has_only_swept(old self) and @has_same_tokens(old self)
+  claim every ticket: Ticket {
+    brought = if is_offer {
+      of_offer(@me.address, (old owner).address, ticket)
+    } else {
+      of_lookup(@me.address, ticket)
+    }
+
+    @balance(ticket) == (old self).balance(ticket) + brought
+  }
+
   sweep = @sweep else panic("an answer is only expected during a refresh")
   @drop_shortcuts(Arc { after: sweep.reached, through: owner.id })
   if sweep.is_withdrawn {

@@ -19,7 +19,7 @@ fn Errand.key(self) -> Key {
   }
 }
 
-// Whether the two differ only in their turns, their events and how much they have sent.
+// Whether the two differ only in their turns, events and shortcuts, and how much they have sent.
 spec fn Peer.has_same_place(self, other: Peer<Request, Cargo>) -> Bool {
   @me == other.me
     and @phase == other.phase
@@ -51,6 +51,7 @@ fn Peer.dispatch(edit self, take errand: Errand<Request>) {
   claim @has_same_place(old self) and @has_cleared_event() == (old self).has_cleared_event()
   claim if @is_in_ring() { @carries_on_from(old self) }
   claim @turns.items() == (old @turns).items() + (old self).turns_for(old errand)
+  claim @gains_no_shortcut_as_leaver(old self)
   claim if @transfer() is none { @forwarded == old @forwarded }
   claim if @is_in_ring() {
     every ticket: Ticket {

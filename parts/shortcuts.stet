@@ -56,12 +56,25 @@ fn Peer.is_done_with_shortcuts(self) -> Bool {
   @held.is_empty() and @offered.is_empty() and @sweep is none
 }
 
+// Whether the peer has done nothing since then but change its shortcuts or its refresh, and say so.
+spec fn Peer.has_only_changed_shortcuts(self, was: Peer<Request, Cargo>) -> Bool {
+  identical(self, Peer { ..was, held: @held, offered: @offered, sweep: @sweep, events: @events })
+    and @gains_no_shortcut_as_leaver(was)
+    and @has_cleared_event() == was.has_cleared_event()
+    and @has_same_tokens(was)
+    and if @is_in_ring() { @carries_on_from(was) }
+}
+
 fn Peer.offer_shortcut(edit self, holder: Str) {
   @offered.holders.add(holder)
   @send(holder, :offer)
 }
 
 fn Peer.send_over_shortcut(edit self, target: Str, take errand: Errand<Request>) {
+  claim every ticket: Ticket {
+    @balance(ticket) == (old self).balance(ticket) + (old errand).holds(ticket)
+  }
+
   at = @held.find(target) else panic("a hop only names a shortcut that the peer holds")
   @held.links[at].count += 1
   @send(target, :shortcut(errand))
@@ -69,7 +82,16 @@ fn Peer.send_over_shortcut(edit self, target: Str, take errand: Errand<Request>)
 
 // Drops the shortcuts to the peers whose identifiers are in this arc.
 fn Peer.drop_shortcuts(edit self, arc: Arc) {
+  claim terminates
+  claim @has_only_changed_shortcuts(old self)
+  claim if @is_in_ring() { @balances_with(old self) }
+  claim every link in @held.links { not arc.has(link.node.id) }
+
   while @held.links.find_where(link => arc.has(link.node.id)) is some(at) {
+    invariant @has_only_changed_shortcuts(old self)
+    invariant if @is_in_ring() { @balances_with(old self) }
+    decreases @held.links.size
+
     @held.dropped.add(@held.links[at].node.address)
     @close_shortcut(at)
   }
@@ -81,8 +103,16 @@ fn Peer.close_shortcut(edit self, at: Size) {
 }
 
 fn Peer.end_all_shortcuts(edit self) {
+  claim terminates
+  claim @has_only_changed_shortcuts(old self) and @has_ended_its_shortcuts()
+  claim if @is_in_ring() { @balances_with(old self) }
+
   @drop_shortcuts(Arc { after: @me.id, through: @me.id })
   while @offered.holders.pop() is some(holder) {
+    invariant @has_only_changed_shortcuts(old self) and @held.links.is_empty()
+    invariant if @is_in_ring() { @balances_with(old self) }
+    decreases @offered.holders.total()
+
     @offered.withdrawn.add(holder)
     @send(holder, :withdraw)
   }
@@ -95,6 +125,13 @@ fn Peer.can_accept_drop(self, holder: Str, total: Int) -> Bool {
 }
 
 fn Peer.accept_drop(edit self, holder: Str, total: Int) {
+  proved require @is_in_ring()
+  claim @has_only_changed_shortcuts(old self)
+  claim every ticket: Ticket {
+    brought = ticket.among(:route(@me.address)) - of_traffic(@me.address, total, ticket)
+    @balance(ticket) == (old self).balance(ticket) + brought
+  }
+
   @offered.overdue += total
   if @offered.withdrawn.has(holder) { return @offered.withdrawn.remove(holder) }
   @offered.holders.remove(holder)
@@ -106,6 +143,12 @@ fn Peer.can_accept_withdrawal(self, target: Str) -> Bool {
 }
 
 fn Peer.accept_withdrawal(edit self, target: Str) {
+  proved require @is_in_ring() and @can_accept_withdrawal(target)
+  claim @has_only_changed_shortcuts(old self)
+  claim every ticket: Ticket {
+    @balance(ticket) == (old self).balance(ticket) + ticket.among(:reply(@me.address))
+  }
+
   if @held.dropped.has(target) { return @held.dropped.remove(target) }
   if @held.find(target) is some(at) { return @close_shortcut(at) }
   edit sweep = @sweep else panic("only a refresh's offer can be overtaken")

@@ -11,7 +11,8 @@ part of ring
 internal spec type Ticket =
   | admission(Text)  // This newcomer expects an arc or a refusal.
   | reservation(Text)  // This peer has reserved its link, and expects its predecessor's arc.
-  | route(Text)  // This peer expects errands on a route, until that's closed.
+  | route(Text)  // This peer expects errands on a route or a shortcut, until that's closed.
+  | reply(Text)  // This peer expects an `offer` or a `withdraw`. A `decline` stands for both.
   | link(Text, Text)  // The first peer expects a grant from the second, or to be relinked from it.
   | giving(Handoff)  // The giver expects the peer before the arc to close its route.
   | taking(Text, Text, Key?)  // The same of a taker and its giver. It has a Handoff's other fields.
@@ -65,6 +66,13 @@ spec fn of_newcomer(address: Text, ticket: Ticket) -> Int {
   ticket.among(:admission(address)) + ticket.among(:route(address))
 }
 
+// The target of a lookup either offers a shortcut and later withdraws it, or declines.
+spec fn of_lookup(asker: Text, ticket: Ticket) -> Int { 2 * ticket.among(:reply(asker)) }
+
+spec fn of_offer(holder: Text, target: Text, ticket: Ticket) -> Int {
+  ticket.among(:reply(holder)) + ticket.among(:route(target))
+}
+
 spec fn of_leaver(leaver: Key?, ticket: Ticket) -> Int {
   if leaver is some(id) { ticket.among(:identifier(id)) } else { 0 }
 }
@@ -102,7 +110,11 @@ internal spec fn Label.issues(self, ticket: Ticket) -> Int {
 internal spec fn Label.balance(self, ticket: Ticket) -> Int { @holds(ticket) - @issues(ticket) }
 
 spec fn Errand.holds(self, ticket: Ticket) -> Int {
-  if self is :join(newcomer) { of_newcomer(newcomer.address, ticket) } else { 0 }
+  match self {
+    :request(_, _) => 0
+    :join(newcomer) => of_newcomer(newcomer.address, ticket)
+    :lookup(_, asker) => of_lookup(asker.address, ticket)
+  }
 }
 
 spec fn Turn.holds(self, ticket: Ticket) -> Int {
@@ -117,14 +129,18 @@ internal spec fn Message.holds(self, to: Text, ticket: Ticket) -> Int {
   match @body {
     :knock => of_newcomer(from, ticket)
     :refuse(_) => of_newcomer(to, ticket)
-    :route(errand) | :straggler(errand) => errand.holds(ticket) + ticket.among(:traffic(to))
+    :route(errand) | :straggler(errand) | :shortcut(errand) =>
+      errand.holds(ticket) + ticket.among(:traffic(to))
     :reserve => ticket.among(:traffic(to))
     :grant => ticket.among(:link(to, from)) + ticket.among(:reservation(from))
     :handover(predecessor, through, _) => Handoff.of(@from, to, predecessor, through).holds(ticket)
     :relink => ticket.among(:relink(from, to)) + ticket.among(:route(from))
     :close(total) =>
       ticket.among(:close(to)) + ticket.among(:route(to)) - of_traffic(to, total, ticket)
-    :offer | :decline | :shortcut(_) | :drop(_) | :withdraw => 0
+    :offer => of_offer(to, from, ticket)
+    :decline => of_lookup(to, ticket)
+    :drop(total) => ticket.among(:route(to)) - of_traffic(to, total, ticket)
+    :withdraw => ticket.among(:reply(to))
   }
 }
 
@@ -138,6 +154,30 @@ spec fn Handoff.holds(self, ticket: Ticket) -> Int {
 
 internal spec fn Event.holds(self, ticket: Ticket) -> Int {
   if self is :send(to, message) { message.holds(to, ticket) } else { 0 }
+}
+
+// For the holder's end of a shortcut.
+spec fn Link.holds(self, ticket: Ticket) -> Int {
+  ticket.among(:route(@node.address)) - of_traffic(@node.address, @count, ticket)
+}
+
+spec fn Held.holds(self, ticket: Ticket) -> Int {
+  claim if not ticket.can_be_owed() { result >= 0 }
+
+  @links.sum(link => link.holds(ticket))
+}
+
+spec fn Offered.holds(self, me: Text, ticket: Ticket) -> Int {
+  if ticket is :reply(holder) { @holders.count(holder) } else { -of_traffic(me, @overdue, ticket) }
+}
+
+spec fn Peer.issues_for_shortcuts(self, ticket: Ticket) -> Int {
+  if ticket == :route(@me.address) { return @offered.holders.total() + @offered.withdrawn.total() }
+  if ticket != :reply(@me.address) { return 0 }
+  @held.links.size + @held.dropped.total() + match @sweep {
+    some(sweep) => if sweep.is_withdrawn { 1 } else { 2 }
+    none => 0
+  }
 }
 
 internal spec fn Peer.issues(self, ticket: Ticket) -> Int {
@@ -156,7 +196,7 @@ internal spec fn Peer.issues(self, ticket: Ticket) -> Int {
     ticket.among(:link(me, @outgoing.node.address))
   }
 
-  incoming + outgoing + match @phase {
+  incoming + outgoing + @issues_for_shortcuts(ticket) + match @phase {
     :reserved_for_predecessor => ticket.among(:reservation(me))
     :packing(_) => ticket.among(:route(me))
     :forwarding(transfer) if is_open =>
@@ -208,6 +248,8 @@ internal spec fn Peer.holds(self, ticket: Ticket) -> Int {
   claim if not ticket.can_be_owed() { result >= 0 }
 
   @holds_for_links(ticket)
+    + @held.holds(ticket)
+    + @offered.holds(@me.address, ticket)
     + @turns.items().sum(turn => turn.holds(ticket))
     + @waiting.sum(errand => errand.holds(ticket))
     + @events.items().sum(event => event.holds(ticket))

@@ -9,14 +9,27 @@ internal spec fn Peer.has_cleared_event(self) -> Bool {
   any event in @events.items() { event is :cleared }
 }
 
-// Whether the peer has no arc, even one that it has released, and nothing waits at it.
+// Whether the peer has no arc, even one that it has released, and no shortcut or refresh, and
+// nothing waits at it.
 internal spec fn Peer.holds_nothing(self) -> Bool {
-  @arc() is none and @transfer() is none and @turns.is_empty() and @waiting.is_empty()
+  @arc() is none
+    and @transfer() is none
+    and @turns.is_empty()
+    and @waiting.is_empty()
+    and @is_done_with_shortcuts()
 }
 
 // Whether the peer hasn't begun to leave, given up its whole arc or been cleared.
 spec fn Peer.is_staying(self) -> Bool {
   @departure is :staying and not @has_released_all() and not @has_cleared_event()
+}
+
+spec fn Peer.has_ended_its_shortcuts(self) -> Bool {
+  @held.links.is_empty() and @offered.holders.total() == 0
+}
+
+spec fn Peer.gains_no_shortcut_as_leaver(self, was: Peer<Request, Cargo>) -> Bool {
+  if @departure is not :staying and was.has_ended_its_shortcuts() { @has_ended_its_shortcuts() }
 }
 
 spec fn Peer.turns_to_leave(self) -> Int { @turns.items().count(turn => turn is :leave) }
@@ -36,4 +49,6 @@ internal spec fn Peer.is_tidy(self) -> Bool {
     and (@phase is not :knocking or @departure is :staying)
     and (@waiting.is_empty() or @awaits_arc() or (@phase is :gone and not @is_cleared()))
     and (not @has_cleared_event() or @is_cleared())
+    and (@is_in_ring() or @is_done_with_shortcuts())
+    and (@departure is :staying or @has_ended_its_shortcuts())
 }

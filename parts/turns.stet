@@ -54,7 +54,9 @@ fn Peer.answer_knock(edit self, take newcomer: Node) {
       @turns.items().last() == :admit(asking)
     } else {
       @events.items().last() is some(:send(_, message))
-        and message.body is :route(:join(passed)) | :straggler(:join(passed))
+        and message.body is :route(:join(passed))
+          | :straggler(:join(passed))
+          | :shortcut(:join(passed))
         and passed == asking
     }
   }
@@ -101,6 +103,10 @@ fn Peer.advance(edit self) {
   claim if (old self).is_valid() { @carries_on_from(old self) }
 
   if @can_finish_handover() { @finish_handover() }
+  prove if (old self).is_valid() {
+    every turn in (old self).admissions() { @would_admit(turn) or not @is_in_ring() }
+  }
+
   while @phase is :idle and @turns.pop_front() is some(turn) {
     invariant if (old self).is_valid() { @is_valid() and @has_same_tokens(old self) }
     invariant if (old self).is_tidy() { @is_tidy() }
@@ -146,6 +152,9 @@ fn Peer.try_to_leave(edit self) {
   }
 
   claim if was.phase is :idle { @carries_on_from(was) }
+  claim if was.phase is :idle and was.has_sound_links() and was.departure is :queued | :granted {
+    @has_sound_links() and @balances_with(was)
+  }
 
   if @departure is :granted {
     @release(@me.id, @outgoing.node)
@@ -176,6 +185,7 @@ fn Peer.redirect_turns(edit self) {
   claim @admissions() == (old self).admissions().filter(turn => (old self).would_admit(turn))
   claim @has_same_place(old self) and @has_cleared_event() == (old self).has_cleared_event()
   claim @turns_to_leave() == (old self).turns_to_leave()
+  claim @gains_no_shortcut_as_leaver(old self)
   claim if @is_in_ring() { @balances_with(old self) and @carries_on_from(old self) }
   claim if @arc() is none { @turns.size == @turns_to_leave() }
 

@@ -52,6 +52,8 @@ pub fn Network.leave(edit self, at: Size) {
   @labels = proof_only(@labels + [@peers[at].label_of_finish(was)])
 }
 
+pub fn Network.refresh(edit self, at: Size) { @peers[at].refresh() }
+
 pub fn Network.hand_over(edit self, at: Size, cargo: Int) { @peers[at].hand_over(cargo) }
 
 pub fn Network.submit(edit self, at: Size, key: Key, request: Int) {
@@ -86,8 +88,8 @@ pub fn Network.carry(edit self, position: Size, to: Size) {
 }
 
 // Once a peer is cleared, and until another takes its address, nothing is on its way there, except
-// a newcomer's first message. No other peer has it as its successor, or would send a request to it.
-// The same goes for a newcomer that was refused.
+// a newcomer's first message. No other peer has it as its successor or a shortcut, or would send a
+// request to it. The same goes for a newcomer that was refused.
 pub proof fn nothing_can_be_routed_to_a_cleared_peer(network: Network, address: Text) {
   require every peer in network.peers { not peer.runs_at(address) }
   claim every envelope in network.wire { envelope.to != address or envelope.message.is_knock() }
