@@ -286,6 +286,19 @@ pub fn Peer.next_hop(self, key: Key) -> Hop? {
     none => result is not some(:handover(_))
   }
 
+  // A shortcut never passes the key, and neither it nor the successor is chosen over a peer that
+  // gets nearer.
+  claim if result is some(:shortcut(node)) {
+    @held.links.any(link => link.node == node)
+      and @successor() != node
+      and @is_on_the_way(node, key)
+  }
+
+  claim if result is some(:successor(node) | :shortcut(node)) {
+    @is_as_near(node, @outgoing.node, key)
+      and every link in @held.links { @is_as_near(node, link.node, key) }
+  }
+
   if @is_in_ring() { @hop(key) } else { none }
 }
 
@@ -311,5 +324,7 @@ pub fn Peer.successor(self) -> Node? {
 
 // Returns the peers that this one has shortcuts to, nearest first going clockwise.
 pub fn Peer.shortcuts(self) -> List<Node> {
+  claim is_permutation(result, @held.links.map(link => link.node))
+
   @held.links.map(link => link.node).sorted_by(node => distance(@me.id, node.id))
 }

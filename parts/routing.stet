@@ -41,6 +41,16 @@ spec fn Peer.has_told_duplicate(self, newcomer: Node, since: Peer<Request, Cargo
     and message.body is :refuse(:duplicate_id)
 }
 
+// Whether the node is after this peer, going clockwise, and not past the key.
+spec fn Peer.is_on_the_way(self, node: Node, key: Key) -> Bool {
+  key != @me.id and Arc { after: @me.id, through: key }.has(node.id)
+}
+
+// If `other` is on the way to the key, then so is `node`, and at least as far along.
+spec fn Peer.is_as_near(self, node: Node, other: Node, key: Key) -> Bool {
+  if @is_on_the_way(other, key) { @is_on_the_way(node, key) and @is_on_the_way(other, node.id) }
+}
+
 // Carries out an errand, or passes it on.
 fn Peer.dispatch(edit self, take errand: Errand<Request>) {
   claim if (old self).is_valid() { @is_valid() }

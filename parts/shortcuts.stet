@@ -31,10 +31,29 @@ fn Held.find(self, target: Str) -> Size? { @links.find_where(link => link.node.a
 
 // Finds the shortcut that goes furthest without passing the key, unless the successor does as well.
 fn Held.find_best(self, origin: Key, successor: Key, key: Key) -> Size? {
+  spec goal = distance(origin, key)
+  spec to_beat = if distance(origin, successor) <= goal { distance(origin, successor) } else { 0 }
+  claim if result is some(at) {
+    at < @links.size and to_beat < distance(origin, @links[at].node.id) <= goal
+  }
+
+  claim every link in @links {
+    chosen = if result is some(at) { distance(origin, @links[at].node.id) } else { to_beat }
+    not chosen < distance(origin, link.node.id) <= goal
+  }
+
   limit = distance(origin, key)
   var best: Size? = none
   var furthest = if distance(origin, successor) <= limit { distance(origin, successor) } else { 0 }
   for at, link in @links {
+    invariant match best {
+      some(i) =>
+        i < at and furthest == distance(origin, @links[i].node.id) and to_beat < furthest <= limit
+      none => furthest == to_beat
+    }
+
+    invariant every done in @links[..at] { not furthest < distance(origin, done.node.id) <= limit }
+
     reach = distance(origin, link.node.id)
     if furthest < reach <= limit {
       best = at
