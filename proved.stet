@@ -14,13 +14,17 @@ pub type World {
   wire: List<Message<Int, Int>> = [],
   accepted: List<(Key, Int)> = [],
   delivered: List<(Key, Int)> = [],
+  refreshes_started: Int = 0,
+  refreshes_ended: Int = 0,
 }
   claim every peer in @peers { peer.is_valid() and peer.is_tidy() }
 
   // Each key is in one place, and each request that was accepted is delivered or on its way.
+  // Each refresh that started has ended once, or is still at its peer.
   claim every token: Token<Int> {
     count(@peers, @wire, token) == match token {
       :key(_) => 1
+      :refresh => @refreshes_started - @refreshes_ended
       :request(key, request) =>
         @accepted.count_of((key, request)) - @delivered.count_of((key, request))
     }
@@ -38,7 +42,11 @@ pub fn World.join(edit self, newcomer: Node, contact: Str) {
 
 pub fn World.leave(edit self, at: Size) { @peers[at].leave() }
 
-pub fn World.refresh(edit self, at: Size) { @peers[at].refresh() }
+pub fn World.refresh(edit self, at: Size) {
+  was_refreshing = @peers[at].is_refreshing()
+  @peers[at].refresh()
+  if not was_refreshing { @refreshes_started += 1 }
+}
 
 pub fn World.hand_over(edit self, at: Size, cargo: Int) { @peers[at].hand_over(cargo) }
 
@@ -57,6 +65,7 @@ pub fn World.handle_event(edit self, at: Size) {
   match @peers[at].next_event() {
     some(:send(_, message)) => @wire.push(message)
     some(:deliver(key, request)) => @delivered.push((key, request))
+    some(:refreshed) => @refreshes_ended += 1
     else => {}
   }
 }
@@ -87,8 +96,8 @@ pub proof fn no_request_is_delivered_twice(world: World, key: Key, request: Int)
   no_count_is_negative(world.peers, world.wire, :request(key, request))
 }
 
-// By the time its user hears that it may exit, a peer has no arc, and no request or turn waits at
-// it.
+// By the time its user hears that it may exit, a peer has no arc, shortcut or refresh, and no
+// request or turn waits at it.
 pub proof fn a_cleared_peer_holds_nothing(world: World, at: Size) {
   require at < world.peers.size
 

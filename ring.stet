@@ -174,13 +174,19 @@ pub fn Peer.submit(edit self, key: Key, take request: Request) fails Problem {
 pub fn Peer.refresh(edit self) fails Problem {
   claim terminates
   claim fails == (not (old self).is_in_ring() or (old self).departure is not :staying)
-  claim if fails or (old self).sweep is not none { identical(self, old self) }
-  claim if (old self).is_valid() { @is_valid() and @has_same_tokens(old self) }
+  claim if fails or (old self).is_refreshing() { identical(self, old self) }
+  claim if (old self).is_valid() { @is_valid() }
   claim if (old self).is_sound() { @is_sound() and @balances_with(old self) }
+  claim if succeeds {
+    every token: Token<Request> {
+      @count(token)
+        == (old self).count(token) + count_refresh(not (old self).is_refreshing(), token)
+    }
+  }
 
   if not @is_in_ring() { fail :not_in_ring }
   if @departure is not :staying { fail :leaving }
-  if @sweep is none { @sweep_from(@me.id) }
+  if not @is_refreshing() { @sweep_from(@me.id) }
 }
 
 // Sends the data of the arc that this peer released to its new owner. The arc's requests wait until

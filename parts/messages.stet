@@ -54,7 +54,7 @@ fn Peer.expects(self, message: Message<Request, Cargo>) -> Bool {
     :handover(predecessor, through, _) => @can_acquire(message.from, predecessor, through)
     :relink => @can_relink()
     :close(total) => @can_close_old_route(total)
-    :offer => @is_in_ring() and @sweep is not none
+    :offer => @is_in_ring() and @is_refreshing()
     :decline => @is_in_ring() and @sweep?.is_withdrawn == false
     :shortcut(_) => @is_in_ring() and not @offered.is_empty()
     :drop(total) => @is_in_ring() and @can_accept_drop(message.from.address, total)

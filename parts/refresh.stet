@@ -17,6 +17,8 @@ fn key_beyond(origin: Key, reached: Key) -> Key? {
   if power < 64 { origin +% (Key(1) << power) } else { none }
 }
 
+internal fn Peer.is_refreshing(self) -> Bool { @sweep is not none }
+
 // Whether the peer has done nothing since then but take a step of its refresh.
 spec fn Peer.has_only_swept(self, was: Peer<Request, Cargo>) -> Bool {
   @has_same_place(was)

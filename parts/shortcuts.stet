@@ -72,7 +72,7 @@ fn Offered.is_empty(self) -> Bool {
 
 // Whether nothing to do with a shortcut or a refresh can still be sent to this peer.
 fn Peer.is_done_with_shortcuts(self) -> Bool {
-  @held.is_empty() and @offered.is_empty() and @sweep is none
+  @held.is_empty() and @offered.is_empty() and not @is_refreshing()
 }
 
 // Whether the peer has done nothing since then but change its shortcuts or its refresh, and say so.

@@ -2,8 +2,8 @@
 
 part of ring
 
-// Something that only ever moves: the responsibility for a key, or a request.
-internal type Token<Request: Owned> = key(Key) | request(Key, Request)
+// Something that only ever moves: the responsibility for a key, a request, or a refresh.
+internal type Token<Request: Owned> = key(Key) | request(Key, Request) | refresh
 
 // Counts a token in a peer, including in the events that its user hasn't taken yet.
 internal spec fn Peer.count(self, token: Token<Request>) -> Int {
@@ -14,6 +14,7 @@ internal spec fn Peer.count(self, token: Token<Request>) -> Int {
   packing = if token is :key(key) and @is_packing(key) { 1 } else { 0 }
   owned
     + packing
+    + count_refresh(@is_refreshing(), token)
     + @waiting.sum(errand => errand.count(token))
     + @events.items().sum(event => event.count(token))
 }
@@ -22,11 +23,16 @@ internal spec fn Event.count(self, token: Token<Request>) -> Int {
   match self {
     :send(_, message) => message.count(token)
     :deliver(key, request) => if identical(token, :request(key, request)) { 1 } else { 0 }
+    :refreshed => count_refresh(true, token)
     else => 0
   }
 }
 
-internal spec fn Message.count(self, token: Token<Request>) -> Int { @body.count(token) }
+internal spec fn Message.count(self, token: Token<Request>) -> Int {
+  claim if token is :refresh { result == 0 }  // A refresh stays at its own peer.
+
+  @body.count(token)
+}
 
 spec fn Body.count(self, token: Token<Request>) -> Int {
   match self {
@@ -38,6 +44,10 @@ spec fn Body.count(self, token: Token<Request>) -> Int {
 
 spec fn count_in_arc<Request: Owned>(after: Key, through: Key, token: Token<Request>) -> Int {
   if token is :key(key) and Arc { after, through }.has(key) { 1 } else { 0 }
+}
+
+spec fn count_refresh<Request: Owned>(is_there: Bool, token: Token<Request>) -> Int {
+  if is_there and token is :refresh { 1 } else { 0 }
 }
 
 spec fn Errand.count(self, token: Token<Request>) -> Int {
