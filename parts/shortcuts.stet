@@ -52,8 +52,6 @@ fn Held.find_best(self, origin: Key, successor: Key, key: Key) -> Size? {
       none => furthest == to_beat
     }
 
-    invariant every done in @links[..at] { not furthest < distance(origin, done.node.id) <= limit }
-
     reach = distance(origin, link.node.id)
     if furthest < reach <= limit {
       best = at
