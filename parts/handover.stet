@@ -6,7 +6,7 @@
 // 3. The taker has the peer before the arc `relink` to it.
 // 4. That peer closes its route to the giver.
 // 5. Once that has drained, the giver closes its route to the taker. A leaver can now exit. It
-//    puts this off until its shortcuts have ended, since errands that come over them go that way.
+//    puts this off until its shortcuts have ended, since their errands need that route too.
 // 6. Once that has drained too, the taker is done.
 
 part of ring

@@ -42,7 +42,9 @@ fn Peer.end_sweep(edit self, reached: Key) {
   @events.push_back(:refreshed)
 }
 
-// This peer owns the key that a refresh is looking for.
+// This peer owns the key that a refresh is looking for. If that's its own refresh, it owns the
+// later keys too. A refresh whose offer was withdrawn has no lookup left, and has to wait for that
+// offer.
 fn Peer.answer_lookup(edit self, asker: Node) {
   claim @has_only_changed_shortcuts(old self)
   claim if @is_in_ring() {
