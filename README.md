@@ -21,6 +21,7 @@ fn step(edit peers: List<MyPeer>, at: Int) -> Bool {
     :join_refused(reason) => Console.print("peer {at} is refused: {reason}")
     :cleared => Console.print("peer {at} may exit")
     :leave_refused => Console.print("peer {at} is the last one")
+    :refreshed => Console.print("peer {at} has new shortcuts")
   }
 
   true
@@ -43,7 +44,7 @@ peer 1 serves hello for key 150
 peer 1 gets the data for (200, 100]
 peer 0 may exit
 ```
-demo/main.stet is a small key-value store that sends its messages as bytes, and moves its values with their arcs.
+demo/main.stet is a small key-value store that sends its messages as bytes, uses shortcuts, and moves its values with their arcs.
 
 | Call | What it does |
 |-|-|
@@ -51,46 +52,68 @@ demo/main.stet is a small key-value store that sends its messages as bytes, and 
 | `Peer.join(me, contact)` | Asks to join through any member. The answer is `joined` or `join_refused`. |
 | `leave()` | Asks to leave. Keep running the peer until `cleared` or `leave_refused`. |
 | `submit(key, request)` | Routes a request to the key's owner, which gets a `deliver` event. |
+| `refresh()` | Starts to find new shortcuts, and gives `refreshed` when it has ended. Asking again before then does nothing. A leaver fails with `leaving`. |
+| `shortcuts()` | Lists the peer's shortcuts, each once, nearest first going clockwise. |
 | `hand_over(cargo)` | Answers a `released` event with the arc's data, now or later. The new owner gets it in an `acquired` event, before any of the arc's requests. |
 | `receive(message)` | Takes in a message from another peer's `send` event. |
 | `next_event()` | Returns the oldest event. Take them all, in order, after each of the calls above. |
-| `next_hop(key)` | Says where a request goes from this peer: `here`, to its `successor`, or after a `handover`. |
+| `next_hop(key)` | Says where a request goes from this peer: `here`, to its `successor`, over a `shortcut`, or after a `handover`. |
 | `arc()`, `owns(key)`, `predecessor()`, `successor()`, `is_in_ring()` | Describe the peer as it is after all of its events. |
 
+## Shortcuts
+Without shortcuts, requests go from successor to successor, so one may pass every peer. So do joins, and n of them at once can take about n²/2 messages.
+
+A refresh finds the owners of the 64 keys that lie 1, 2, 4, … 2^63 steps clockwise from a peer. They replace its shortcuts, apart from the peer itself and any that has asked to leave. Requests keep flowing meanwhile. A request or a join then goes to whichever of the successor and the shortcuts is furthest without passing its key, or else to the successor.
+
+| Peers with random identifiers | Messages for a request, if none has refreshed | If all have | For one more refresh |
+|-:|-:|-:|-:|
+| 1,000 | 500 | 6 | 78 |
+| 100,000 | 50,000 | 9 | 175 |
+
+**A peer never refreshes by itself.** Call `refresh` when it has `joined`, and then now and again on every peer, including the first, since older peers don't learn of newcomers. A timer with some jitter will do. Aim for once in the time that it takes the ring to double, or half of its peers to be replaced. Shortcuts that are missing or out of date only cost extra hops, and so does a change to the ring during a refresh.
+
+A leave needs no call from anyone else. The leaver gives up its shortcuts, the others drop theirs to it, and it's cleared once all that was sent to it has arrived. So a leave waits to hear from those peers, as well as from its neighbors.
+
+A peer from before this package had shortcuts can't read their messages, so upgrade the whole ring before any peer refreshes.
+
 ## What it needs from you
-- **Deliver each message exactly once,** in any order. A message can be written with `bytes.encode` or `json.encode`, if your request and cargo types can. Peers trust each other, and nothing recovers from a crash, or from a lost or repeated message. If your transport retries, it has to discard the repeats.
+- **Deliver each message exactly once,** in any order. A message can be written with `bytes.encode` or `json.encode`, if your request and cargo types can. Peers trust each other, and nothing recovers from a crash, or from a lost or repeated message. If your transport retries, it has to discard the repeats. A repeated request is served twice, and may then hang a handover or clear a leaver too soon.
 - **Give each running peer its own address.**
 - **Send requests through `submit`.** The ring can't wait for traffic that you send yourself by `next_hop` before it clears a peer.
-- **Choose a contact that's still running.** If it's running but isn't in the ring, the newcomer is refused with `contact_not_in_ring`.
-- **Only drop a newcomer if its first message can never arrive,** as when the contact has exited without reading it. You can then make another. A timeout isn't enough: if the message did arrive, an arc is handed to nobody.
-
-Requests go from successor to successor, so one may pass every peer. So do joins, and n of them at once can take about n²/2 messages.
+- **Choose a contact that's still running.** You aim a newcomer's first message, so it's the only one that can be on its way to a peer that has been cleared. If the contact is running but isn't in the ring, the newcomer is refused with `contact_not_in_ring`.
+- **Only drop a newcomer if its first message can never arrive,** as when the contact has exited without reading it. You can then make another. A timeout isn't enough: if the message did arrive, an arc is handed to nobody, and its giver can never leave or admit another. A join can't be called off.
+- **Let joins pause if a leave has to finish.** It can be put off for as long as newcomers keep arriving just after the leaver, and so can whatever waits behind it. Requests and refreshes don't have to pause.
+- **Expect the last peer to stay.** Its keys would have no owner, so its leave is refused.
 
 ## How it works
 Each peer guards the link from its predecessor. A join reserves the link that it splits, and a leave reserves the two that it merges, the one guarded by the lower identifier first, so leavers can't wait for each other in a circle. The giver then releases the arc and forwards its requests to the taker, which holds them until the arc arrives. The peer before the arc relinks to the taker, and tells the giver how many messages it sent on the old route. When they have all arrived, the giver tells the taker the same, and a leaver is cleared.
+
+Both ends of a shortcut know of it. To end it, each sends the other one last message, and the holder's says how many it sent before. A leaver waits for all of those, and for the answer to its own refresh.
 
 ## What's proved
 These hold for any number of peers, and any order of calls and deliveries, so long as no message is lost, repeated or made up (proved.stet). They're checked for requests and cargo that are Ints.
 - Every key has exactly one owner, or is in exactly one handover.
 - Every request that was accepted has been delivered once, or is still in a peer or a message, once.
-- From the moment that a peer gives `cleared`, it has no arc, and no request or newcomer waits at it.
+- From the moment that a peer gives `cleared`, it has no arc, shortcut or refresh, and no request or newcomer waits at it.
+- Every refresh that started has given one `refreshed` event, or is still under way.
 
 These also need each message to go to the address in its `send` event, and no two running peers to share an address (proofs/network.stet). An address may be used again once its peer is cleared or refused.
-- Nothing is on its way to a peer that has been cleared or refused, apart from a newcomer's first message. No peer has it as its successor or names it in `next_hop`, and that stays so until another peer takes its address.
+- Nothing is on its way to a peer that has been cleared or refused, apart from a newcomer's first message. That includes every message about a shortcut or a refresh. No peer has it as its successor or a shortcut, or names it in `next_hop`, and that stays so until another peer takes its address.
 - No two members have the same identifier. A leaver counts as a member until it's cleared.
 
 For one peer:
 - It only delivers a request while it owns the key.
 - Its events are safe to act on in order, however late you read them. A `deliver` only comes when the events before it say that the peer is a member and has that key. Once you've read them all, they add up to just what `owns` and `is_in_ring` say.
 - After `cleared` or `join_refused`, its only events are `send`s of the answer `contact_not_in_ring`.
-- `next_hop` says `here` for just the keys that it owns. It says `handover`, and names the taker, for just the keys that it gave up in the handover that's under way. For any other key it names `successor()`. `submit` sends a request where `next_hop` says.
+- `next_hop` says `here` for just the keys that it owns. It says `handover`, and names the taker, for just the keys that it gave up in the handover that's under way. For any other key it names `successor()`, or a shortcut that doesn't pass the key, and none of those peers gets nearer without passing it. `submit` sends a request where `next_hop` says.
 - `hand_over` succeeds just when a released arc is waiting for its data, and sends that data to the taker.
 - It always takes a newcomer's first message, and never answers `contact_not_in_ring` while it's in the ring. A member lets the newcomer wait for a turn or passes its join on, unless it has the same identifier and still owns that key.
 - When it acts on a join, it answers `duplicate_id` just if the newcomer has its identifier and it still owns that key.
 - Of the newcomers that wait at it, it admits the oldest first, and those that stay keep their order.
 - It never gives up its whole arc, or gives `cleared`, unless its user has called `leave`.
 - When its turn to leave comes, the leave is refused just if it's its own successor and no newcomer is waiting at it.
-- `leave`, `submit` and `receive` never loop forever.
+- From when it asks to leave, it has no shortcuts and refuses to refresh, unless that leave is refused.
+- `leave`, `submit`, `refresh` and `receive` never loop forever.
 - A call that's refused changes nothing.
 
 A message reads back unchanged from bytes and from JSON. That too is checked for requests and cargo that are Ints.
@@ -98,11 +121,14 @@ A message reads back unchanged from bytes and from JSON. That too is checked for
 The proofs don't say that anything ever happens. A ring whose peers refused most messages would meet them, so that part is tested.
 
 ## What's only tested
-- Once no new ones are made, every join, leave and request finishes, and the ring ends up linked in order. No message is refused on the way.
+- Once no new ones are made, every join, leave, request and refresh finishes, and the ring ends up linked in order. No message is refused on the way.
 - A `released` event names the arc's taker. An `acquired` event names its giver, and has the data that the giver passed to `hand_over`.
 - Requests follow a released arc at least until its taker owns it.
 - A newcomer's `join_refused` event gives the reason that it was sent.
+- `shortcuts` lists each peer once, nearest first.
 
 Those are tested in every possible order of events for some scenarios of up to five peers, and in long random runs. One more run has 400 peers join at once and then leave at once. Smaller tests check that a leave waits behind the newcomers that came before it, that messages which are out of place are refused, and that each kind of message keeps its form in bytes and JSON.
+
+Other tests check that a refresh of a ring at rest finds just the right peers, and that one skips a leaver, leaves nothing behind in memory, and keeps old shortcuts until they're replaced. They also check the costs among 1,000 peers, that endless refreshes and requests don't put off a leave, and that a ring in which nobody refreshes says what it did before there were shortcuts.
 
 The counts of messages are checked for overflow at run time.
