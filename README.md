@@ -112,7 +112,7 @@ For one peer:
 - Of the newcomers that wait at it, it admits the oldest first, and those that stay keep their order.
 - It never gives up its whole arc, or gives `cleared`, unless its user has called `leave`.
 - When its turn to leave comes, the leave is refused just if it's its own successor and no newcomer is waiting at it.
-- From when it asks to leave, it has no shortcuts and refuses to refresh, unless that leave is refused.
+- While it's leaving, it has no shortcuts and refuses to refresh.
 - `leave`, `submit`, `refresh` and `receive` never loop forever.
 - A call that's refused changes nothing.
 
