@@ -1,7 +1,7 @@
 # Notes
 
 ## Open questions about the spec
-None.
+- May a leaver refuse a tagged request? The ticket for receipts only names a peer that isn't in the ring. But a leaver has to wait for its receipts (rules 3 and 9), so if it always took more, its user could put off its leave for ever (rule 5). For now it refuses, with `leaving`, only while receipts are all that it's still waiting for. Without them it would have been cleared by then.
 
 ## Rules that must always hold
 1. Every key has exactly one owner, or is in exactly one handover.
@@ -12,12 +12,14 @@ None.
 6. When no message is on its way, each peer's neighbors are the next identifiers on either side, and it owns the keys after its predecessor's identifier, up to its own.
 7. Each refresh that starts ends with exactly one `refreshed` event, before its peer is cleared.
 8. A newcomer with a departed peer's address or identifier inherits no shortcuts, in either direction.
+9. Each tagged request that's accepted gets exactly one receipt, at the peer that submitted it, after it has been served and before that peer is cleared. A request without a tag gets none.
+10. A ring in which nobody tags a request gives the same messages and events as it did before there were receipts.
 
 ## Other rules
 - Each message must arrive exactly once, in any order.
 - A join can't be called off.
 - The last peer's leave is refused.
-- `submit`, `leave` and `refresh` fail with `not_in_ring` before a peer has joined, and after it's cleared or refused. A leaver takes requests until it's cleared.
+- `submit`, `submit_tagged`, `leave` and `refresh` fail with `not_in_ring` before a peer has joined, and after it's cleared or refused. A leaver takes requests until it's cleared, and tagged ones until it's only waiting for receipts.
 - A leave can't be called off. After `leave_refused`, the peer is an ordinary member, and may refresh or ask again.
 - A lone peer's leave isn't refused while a newcomer is waiting at it. It admits the newcomer, and then leaves.
 - Newcomers that wait at one peer are admitted oldest first. One whose identifier falls in an earlier newcomer's arc is sent on, and waits there afresh.
@@ -27,4 +29,5 @@ None.
 - A refresh replaces shortcuts as it goes, nearest first. Like a request, it waits for a key that's being handed over.
 - A refresh that skips a leaver puts no other peer in its place.
 - A leaver gives up its shortcuts as soon as it asks to leave. Its refresh ends when the answer that it was waiting for arrives.
-- Shortcuts don't delay the handover of a leaver's arc, only its `cleared` and whatever waits for that.
+- Shortcuts and receipts don't delay the handover of a leaver's arc, only its `cleared` and whatever waits for that.
+- A peer only counts the receipts that it's waiting for. It refuses one if it's waiting for none, and otherwise takes any tag and key.
