@@ -1,4 +1,4 @@
-// A ring in which nobody refreshes says just what it did before there were shortcuts.
+// A ring that doesn't use shortcuts or receipts says just what it did before it could.
 
 import codec
 import json
@@ -33,7 +33,7 @@ fn Transcript.record_events(edit self, at: Size) {
   }
 }
 
-test "a long run without a refresh gives the messages and events that it always has" {
+fn long_run(has_refreshes: Bool) -> Text {
   var rng = random.new(1)
   var run = Transcript { peers: [Peer.start(Node { id: 0, address: "0" })] }
   for step in 0..20_000 {
@@ -50,6 +50,7 @@ test "a long run without a refresh gives the messages and events that it always 
           run.peers.push(Peer.join(Node { id: key, address: "{run.peers.size}" }, "{at}"))
           at = run.peers.size - 1
         }
+        3 if has_refreshes => run.peers[at].refresh() catch :leaving {}
         else => run.peers[at].submit(key, step)
       }
     }
@@ -57,8 +58,23 @@ test "a long run without a refresh gives the messages and events that it always 
     run.record_events(at)
   }
 
+  run.text
+}
+
+test "a long run without a refresh gives the messages and events that it always has" {
+  text = long_run(has_refreshes: false)
+
   // The digest was taken from the last version that had no shortcuts.
-  expect run.text.count("cleared") > 50 and run.text.count("deliver") > 200
-  expect codec.hex(sha256.sha256(run.text))
+  expect text.count("cleared") > 50 and text.count("deliver") > 200
+  expect codec.hex(sha256.sha256(text))
     == "ec808a0f13a5a1841ae803a7ed9e4d8314417be60b95ea3a0bfa17a06847757b"
+}
+
+test "a long run with refreshes and no tags gives the messages and events that it always has" {
+  text = long_run(has_refreshes: true)
+
+  // The digest was taken from the last version that had no receipts.
+  expect ["cleared", "deliver", "refreshed", "shortcut"].all(word => text.count(word) > 50)
+  expect codec.hex(sha256.sha256(text))
+    == "33c145636e068f7f406f5de4dcc437df25be0a1c3897229ecdd59557959a24f3"
 }
