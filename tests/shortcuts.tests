@@ -1,65 +1,14 @@
 // Worked examples of shortcuts. Peers are named by their identifiers.
 
 import random
-import ring { Key, Node }
-import ./network { Action, Envelope, Network, position }
+import ring { Key }
+import ./network { Action, Network }
+import ./scenes {
+  act, carry_the_rest, eight, hold_back, host_of, node, refreshed, settle_at_random, shortcuts_of,
+  submit, times_served, watched,
+}
 
 const top = u64.max_value()
-const eight: List<Key> = [0, 10, 20, 30, 40, 50, 60, 70]
-const watched: List<Key> = [3, 4, 33, 40, 65]
-
-fn refreshed(ids: [Key]) -> Network {
-  var network = Network.new(ids, watched)
-  network.refresh_all()
-  network
-}
-
-fn node(network: Network, id: Key) -> Node {
-  network.members().first_where(member => member.id == id) else panic("no member has this id")
-}
-
-fn host_of(network: Network, id: Key) -> Size { position(node(network, id).address) }
-
-fn act(edit network: Network, id: Key, action: Action) { network.act(host_of(network, id), action) }
-
-fn shortcuts_of(network: Network, id: Key) -> List<Key> {
-  network.hosts[host_of(network, id)].peer.shortcuts().map(target => target.id)
-}
-
-// Takes the newest message off the wire.
-fn hold_back(edit network: Network) -> Envelope {
-  network.wire.pop() else panic("nothing was sent")
-}
-
-// Returns the peers that the messages went to.
-fn carry_the_rest(edit network: Network) -> ignorable List<Key> {
-  var path = List<Key>()
-  while network.moves().first() is some(move) {
-    at = network.make(move)
-    if move is :carry(_) { path.push(network.hosts[at].peer.me.id) }
-    network.check()
-  }
-
-  path
-}
-
-fn submit(edit network: Network, id: Key, key: Key) {
-  act(edit network, id, :submit(key, network.accepted.size))
-}
-
-fn times_served(network: Network, id: Key, key: Key) -> Int {
-  records = network.hosts[host_of(network, id)].records
-  records.filter(record => record.key == key).sum(record => record.served.size)
-}
-
-fn settle_at_random(edit network: Network, edit rng: random.Rng) {
-  while rng.choice(network.moves()) is some(move) {
-    _ = network.make(move)
-    network.check()
-  }
-
-  network.check_at_rest()
-}
 
 test "a peer's shortcuts are the owners of its 64 keys, nearest first" {
   network = refreshed(eight)
