@@ -6,6 +6,7 @@
 pub module
 
 part parts/messages, parts/routing, parts/turns, parts/handover, parts/shortcuts, parts/refresh
+part parts/receipts
 part parts/tokens, parts/tidy, parts/story, parts/tickets, parts/lemmas
 
 import bytes { Bytes }
@@ -15,6 +16,9 @@ import ./tally { Tally }
 
 pub type Key = arcs.Key
 pub type Arc = arcs.Arc
+
+// Any number that a user gives a request, to know its receipt by.
+pub type Tag = u64
 
 // A peer as the others know it. The address is whatever your transport needs to reach it.
 pub data Node { id: Key, address: Text }
@@ -30,6 +34,7 @@ pub type Event<Request: Owned, Cargo: Owned> =
   | cleared  // Nothing more can be routed to this peer. It may exit once its messages are sent.
   | leave_refused  // This is the last peer, so there's nobody to take its keys.
   | refreshed  // The refresh of this peer's shortcuts has ended.
+  | receipt(Tag, Key, Node)  // That peer has served a tagged request that this one submitted.
 
 pub type Refusal = duplicate_id | contact_not_in_ring
 
@@ -75,6 +80,8 @@ pub type Peer<Request: Owned, Cargo: Owned> {
   held: Held = Held {},
   offered: Offered = Offered {},
   sweep: Sweep? = none,
+  // The number of this peer's tagged requests that have had no receipt yet.
+  receipts_due: Size = 0,
   events: Deque<Event<Request, Cargo>> = Deque(),
 }
   claim every pub method {
@@ -166,6 +173,13 @@ pub fn Peer.submit(edit self, key: Key, take request: Request) fails Problem {
 
   if not @is_in_ring() { fail :not_in_ring }
   @dispatch(:request(key, request))
+}
+
+// Submits a request as `submit` does, and gives a `receipt` event once it has been served.
+pub fn Peer.submit_tagged(edit self, key: Key, take request: Request, tag: Tag) fails Problem {
+  if not @is_in_ring() { fail :not_in_ring }
+  @receipts_due += 1
+  @dispatch(:tagged(key, request, tag, @me.address))
 }
 
 // Starts to find the owners of the keys 1, 2, 4, … 2^63 steps clockwise from this peer, which

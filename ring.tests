@@ -111,6 +111,19 @@ test "a newcomer takes no requests" {
   expect peer.predecessor() is none and peer.successor() is none
 }
 
+test "a newcomer refuses a tagged request, and gets no receipt once it has joined" {
+  var (giver, taker) = join_under_way()
+  expect taker.submit_tagged(7, "early", tag: 1) fails :not_in_ring
+  expect taker.next_event() is none
+
+  giver.hand_over("data")
+  pass(edit giver, edit taker)
+  expect taker.next_event() is some(:acquired(_, _, _)) and taker.next_event() == :joined
+  pass(edit taker, edit giver)
+  pass(edit giver, edit taker)
+  expect (taker, giver) == ring_of_two()
+}
+
 test "an arc is handed over once, and acquired once" {
   var (giver, taker) = join_under_way()
   giver.hand_over("data")
@@ -327,6 +340,7 @@ type Call =
   | refresh
   | hand_over
   | submit(Key)
+  | submit_tagged(Key, Tag)
 
 fn make_call(edit peer: TestPeer, call: Call) {
   match call {
@@ -339,6 +353,7 @@ fn make_call(edit peer: TestPeer, call: Call) {
     :refresh => peer.refresh()
     :hand_over => peer.hand_over("data")
     :submit(key) => peer.submit(key, "request")
+    :submit_tagged(key, tag) => peer.submit_tagged(key, "request", tag)
   }
 }
 

@@ -29,7 +29,7 @@ fn Server.handle_events(edit self, edit network: Deque<Packet>) -> Bool {
         Console.print("  {name} takes {arc} from {giver.address}")
         for key, value in entries.values { @values[key] = value }
       }
-      :joined => {}
+      :joined | :receipt(_, _, _) => {}
       :refreshed =>
         Console.print("  {name} has shortcuts to {@peer.shortcuts().map(it => it.address)}")
       :leave_refused => Console.print("  {name} is the last one, and stays")

@@ -30,7 +30,7 @@ internal spec fn Peer.routes_to(self, address: Text) -> Bool {
 internal spec fn Ticket.issuer(self) -> Text? {
   match self {
     :admission(address) | :reservation(address) | :route(address) | :reply(address) => address
-    :link(address, _) | :taking(address, _, _) => address
+    :link(address, _) | :taking(address, _, _) | :receipt(address) => address
     :giving(it) => it.giver
     :relink(_, _) | :close(_) | :traffic(_) | :identifier(_) => none
   }
@@ -74,6 +74,7 @@ internal spec fn Message.ticket_of_receiver(self, to: Text) -> Ticket? {
     :relink => :relink(@from.address, to)
     :close(_) | :drop(_) => :route(to)
     :offer | :decline | :withdraw => :reply(to)
+    :receipt(_, _) => :receipt(to)
   }
 }
 

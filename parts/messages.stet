@@ -27,6 +27,7 @@ type Body<Request: Owned, Cargo: Owned> =
   | shortcut(Errand<Request>)  // An errand goes over a shortcut.
   | drop(Int)  // I sent this many errands over a shortcut to you, and will send no more.
   | withdraw  // One of your shortcuts to me is over, and I'll say no more about it.
+  | receipt(Tag, Key)  // I have served your tagged request.
 
 internal spec fn Message.is_knock(self) -> Bool { @body is :knock }
 
@@ -59,6 +60,7 @@ fn Peer.expects(self, message: Message<Request, Cargo>) -> Bool {
     :shortcut(_) => @is_in_ring() and not @offered.is_empty()
     :drop(total) => @is_in_ring() and @can_accept_drop(message.from.address, total)
     :withdraw => @is_in_ring() and @can_accept_withdrawal(message.from.address)
+    :receipt(_, _) => @is_in_ring() and @receipts_due > 0
   }
 }
 
@@ -119,5 +121,6 @@ fn Peer.handle(edit self, take message: Message<Request, Cargo>) {
     }
     :drop(total) => @accept_drop(from.address, total)
     :withdraw => @accept_withdrawal(from.address)
+    :receipt(tag, key) => @accept_receipt(tag, key, from)
   }
 }

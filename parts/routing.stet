@@ -7,14 +7,15 @@ part of ring
 type Errand<Request: Owned> =
   | request(Key, Request)
   | join(Node)
-  | lookup(Key, Node)  // That peer's refresh wants to hear from this key's owner.
+  | lookup(Key, Node)                // That peer's refresh wants to hear from this key's owner.
+  | tagged(Key, Request, Tag, Text)  // The peer at that address wants a receipt for this request.
 
 // One end of the link between two neighbors, with the number of messages that have passed it.
 type Link { node: Node, count: Int = 0 }
 
 fn Errand.key(self) -> Key {
   match self {
-    :request(key, _) | :lookup(key, _) => key
+    :request(key, _) | :lookup(key, _) | :tagged(key, _, _, _) => key
     :join(newcomer) => newcomer.id
   }
 }
@@ -79,6 +80,10 @@ fn Peer.dispatch(edit self, take errand: Errand<Request>) {
       :request(key, request) => @deliver(key, request)
       :join(newcomer) => @consider_newcomer(newcomer)
       :lookup(_, asker) => @answer_lookup(asker)
+      :tagged(key, request, tag, submitter) => {
+        @deliver(key, request)
+        @give_receipt(submitter, tag, key)
+      }
     }
     :successor(_) => @send_clockwise(:route(errand))
     :shortcut(target) => @send_over_shortcut(target.address, errand)

@@ -13,6 +13,7 @@ internal spec type Ticket =
   | reservation(Text)  // This peer has reserved its link, and expects its predecessor's arc.
   | route(Text)  // This peer expects errands on a route or a shortcut, until that's closed.
   | reply(Text)  // This peer expects an `offer` or a `withdraw`. A `decline` stands for both.
+  | receipt(Text)  // This peer expects a receipt.
   | link(Text, Text)  // The first peer expects a grant from the second, or to be relinked from it.
   | giving(Handoff)  // The giver expects the peer before the arc to close its route.
   | taking(Text, Text, Key?)  // The same of a taker and its giver. It has a Handoff's other fields.
@@ -114,6 +115,7 @@ spec fn Errand.holds(self, ticket: Ticket) -> Int {
     :request(_, _) => 0
     :join(newcomer) => of_newcomer(newcomer.address, ticket)
     :lookup(_, asker) => of_lookup(asker.address, ticket)
+    :tagged(_, _, _, submitter) => ticket.among(:receipt(submitter))
   }
 }
 
@@ -141,6 +143,7 @@ internal spec fn Message.holds(self, to: Text, ticket: Ticket) -> Int {
     :decline => of_lookup(to, ticket)
     :drop(total) => ticket.among(:route(to)) - of_traffic(to, total, ticket)
     :withdraw => ticket.among(:reply(to))
+    :receipt(_, _) => ticket.among(:receipt(to))
   }
 }
 

@@ -24,6 +24,7 @@ fn Crowd.handle_events(edit self, at: Int) {
         expect key == request
         @served += 1
       }
+      :receipt(_, _, _) => panic("no request had a tag")
       :acquired(_, _, _) | :joined | :join_refused(_) | :cleared | :leave_refused | :refreshed => {}
     }
   }

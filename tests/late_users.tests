@@ -73,6 +73,7 @@ fn Town.read(edit self, at: Size) -> Bool {
       expect user.is_refreshing
       user.is_refreshing = false
     }
+    :receipt(_, _, _) => panic("no request had a tag")
   }
 
   true

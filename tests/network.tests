@@ -4,13 +4,16 @@
 // Each watched key has one record, which the users keep and move as the events tell them to. A
 // request is a numbered ticket, and serving it writes its number in the key's record.
 
-import ring { Arc, Hop, Key, Message, Node, Peer, Refusal }
+import ring { Arc, Hop, Key, Message, Node, Peer, Refusal, Tag }
 
 type Ticket = Int
 
 pub data Record { key: Key, served: List<Ticket> = [] }
 
-pub type Action = pack | submit(Key, Ticket) | leave | refresh
+// What the submitter of a tagged request has to be told.
+pub data Receipt { ticket: Ticket, tag: Tag, key: Key, server: Node }
+
+pub type Action = pack | submit(Key, Ticket) | submit_tagged(Key, Ticket, Tag) | leave | refresh
 pub type Status = joining | member | refused(Refusal) | cleared
 
 pub data Envelope {
@@ -21,6 +24,7 @@ pub data Envelope {
   keys: List<Key> = [],
   // The only reason that its sender could have had to refuse a newcomer, when it sent this.
   fair_refusal: Refusal? = none,
+  receipt: Receipt? = none,
 }
 
 // A peer and its user. Its address is its position in the network.
@@ -35,6 +39,9 @@ pub data Host {
   to_do: List<Action> = [],
   is_leaving: Bool = false,
   is_refreshing: Bool = false,
+  // Its tagged requests that have had no receipt yet.
+  unconfirmed: List<(Ticket, Tag)> = [],
+  receipts: List<Receipt> = [],
 }
 
 pub data Network {
@@ -77,9 +84,15 @@ pub fn Network.join(edit self, id: Key, contact: Size, replacing: Size? = none) 
 }
 
 // The host will submit a request at some time while it's in the ring.
-pub fn Network.plan_request(edit self, at: Size, key: Key) {
-  @hosts[at].to_do.push(:submit(key, @tickets_issued))
+pub fn Network.plan_request(edit self, at: Size, key: Key, tag: Tag? = none) {
+  request = @new_request(key, tag)
+  @hosts[at].to_do.push(request)
+}
+
+pub fn Network.new_request(edit self, key: Key, tag: Tag?) -> Action {
+  ticket = @tickets_issued
   @tickets_issued += 1
+  if tag is some(number) { :submit_tagged(key, ticket, number) } else { :submit(key, ticket) }
 }
 
 // The host will ask to leave at some time while it's in the ring.
@@ -113,6 +126,7 @@ pub fn Network.make(edit self, move: Move) -> Size {
     :carry(i) => {
       envelope = @wire.remove(i)
       @hosts[envelope.to].peer.receive(envelope.message)
+      if envelope.receipt is some(receipt) { @hosts[envelope.to].expect_receipt(receipt) }
       @handle_events(envelope.to, cause: envelope.message.from, envelope.fair_refusal)
       envelope.to
     }
@@ -147,11 +161,14 @@ pub fn Network.act(edit self, at: Size, action: Action) {
       hop = host.peer.next_hop(key)
       host.peer.submit(key, ticket)
       @accepted.push((key, ticket))
-      if hop is some(:successor(node) | :handover(node) | :shortcut(node)) {
-        some(:send(address, message)) = host.peer.next_event() else panic("no request was sent")
-        expect address == node.address and position(address) != at
-        @wire.push(Envelope { to: position(address), message })
-      }
+      if host.expect_hop(hop) is some(envelope) { @wire.push(envelope) }
+    }
+    :submit_tagged(key, ticket, tag) => {
+      hop = host.peer.next_hop(key)
+      host.peer.submit_tagged(key, ticket, tag)
+      @accepted.push((key, ticket))
+      host.unconfirmed.push((ticket, tag))
+      if host.expect_hop(hop) is some(envelope) { @wire.push(envelope) }
     }
     :leave => {
       host.peer.leave()
@@ -167,11 +184,44 @@ pub fn Network.act(edit self, at: Size, action: Action) {
   @handle_events(at, cause: copy host.peer.me)
 }
 
+// Takes the message of a request that was just submitted, unless it stays here.
+fn Host.expect_hop(edit self, hop: Hop?) -> Envelope? {
+  some(:successor(node) | :handover(node) | :shortcut(node)) = hop else return none
+  @expect_message(to: position(node.address))
+}
+
+fn Host.expect_message(edit self, to: Size) -> Envelope {
+  some(:send(address, message)) = @peer.next_event() else panic("no message was sent")
+  expect address == "{to}" and address != @peer.me.address
+  Envelope { to, message }
+}
+
+fn Host.expect_receipt(edit self, receipt: Receipt) {
+  expect @peer.next_event() == :receipt(receipt.tag, receipt.key, receipt.server)
+  at = @unconfirmed.find((receipt.ticket, receipt.tag)) else panic("this receipt isn't due")
+  _ = @unconfirmed.remove(at)
+  @receipts.push(receipt)
+}
+
+// The host has just served a request. If that had a tag, its next event has to confirm it.
+fn Network.expect_confirmation(edit self, at: Size, key: Key, ticket: Ticket) {
+  for submitter in 0..@hosts.size {
+    (_, tag) = @hosts[submitter].unconfirmed.first_where(entry => entry.0 == ticket) else continue
+    edit host = @hosts[at]
+    receipt = Receipt { ticket, tag, key, server: host.peer.me }
+    if submitter == at {
+      host.expect_receipt(receipt)
+    } else {
+      @wire.push(Envelope { ..host.expect_message(to: submitter), receipt })
+    }
+  }
+}
+
 // `cause` is the peer whose message or action led to the events.
 fn Network.handle_events(edit self, at: Size, cause: Node, fair_refusal: Refusal? = none) {
   var was_refused_leave = false
-  edit host = @hosts[at]
-  while host.peer.next_event() is some(event) {
+  while @hosts[at].peer.next_event() is some(event) {
+    edit host = @hosts[at]
     match take event {
       :send(address, message) => {
         expect position(address) != at or host.status is :joining  // It may be its own contact.
@@ -183,7 +233,9 @@ fn Network.handle_events(edit self, at: Size, cause: Node, fair_refusal: Refusal
         }
 
         record.served.push(ticket)
+        @expect_confirmation(at, key, ticket)
       }
+      :receipt(_, _, _) => panic("no request that was served called for this receipt")
       :released(arc, taker) => {
         expect not host.to_do.has(:pack)
         host.released = (arc, taker)
@@ -208,7 +260,7 @@ fn Network.handle_events(edit self, at: Size, cause: Node, fair_refusal: Refusal
       }
       :cleared => {
         expect host.is_leaving and host.records.is_empty() and not host.to_do.has(:pack)
-        expect not host.is_refreshing
+        expect not host.is_refreshing and host.unconfirmed.is_empty()
         host.is_leaving = false
         host.status = :cleared
       }
@@ -225,8 +277,8 @@ fn Network.handle_events(edit self, at: Size, cause: Node, fair_refusal: Refusal
   }
 
   // No event says when requests stop following an arc, but it can't be before the taker has it.
-  if host.released is some((arc, taker))
-      and host.peer.next_hop(arc.through) is not some(:handover(_)) {
+  if @hosts[at].released is some((arc, taker))
+      and @hosts[at].peer.next_hop(arc.through) is not some(:handover(_)) {
     expect @hosts[position(taker.address)].peer.owns(arc.through)
     @hosts[at].released = none
   }
@@ -304,6 +356,7 @@ pub fn Network.check_at_rest(self) {
   var served = List<(Key, Ticket)>()
   for host in @hosts {
     expect host.status is not :joining and not host.is_leaving and not host.is_refreshing
+    expect host.unconfirmed.is_empty()
     for record in host.records {
       for ticket in record.served { served.push((record.key, ticket)) }
     }

@@ -1,11 +1,11 @@
 // Sets up and drives the worked examples. Peers are named by their identifiers.
 
 import random
-import ring { Key, Node }
+import ring { Key, Node, Tag }
 import ./network { Action, Envelope, Network, position }
 
 pub const eight: List<Key> = [0, 10, 20, 30, 40, 50, 60, 70]
-pub const watched: List<Key> = [3, 4, 33, 40, 65]
+pub const watched: List<Key> = [3, 4, 5, 25, 33, 34, 38, 40, 65, 71]
 
 pub fn refreshed(ids: [Key]) -> Network {
   var network = Network.new(ids, watched)
@@ -44,8 +44,9 @@ pub fn carry_the_rest(edit network: Network) -> ignorable List<Key> {
   path
 }
 
-pub fn submit(edit network: Network, id: Key, key: Key) {
-  act(edit network, id, :submit(key, network.accepted.size))
+pub fn submit(edit network: Network, id: Key, key: Key, tag: Tag? = none) {
+  request = network.new_request(key, tag)
+  act(edit network, id, request)
 }
 
 pub fn times_served(network: Network, id: Key, key: Key) -> Int {

@@ -25,6 +25,7 @@ fn Transcript.record_events(edit self, at: Size) {
       :cleared => "cleared"
       :leave_refused => "leave_refused"
       :refreshed => "refreshed"
+      :receipt(_, _, _) => panic("no request had a tag")
     }
 
     @text.add("{at}: {line}\n")

@@ -1,0 +1,86 @@
+// Worked examples of receipts. The network checks that each comes just after its request's
+// delivery.
+
+import random
+import ring { Key, Tag }
+import ./network { Network }
+import ./scenes { act, carry_the_rest, eight, refreshed, settle_at_random, submit, watched }
+
+// Returns the tag, key and server of each receipt that the peer has had, even if it has left since.
+fn receipts_of(network: Network, id: Key) -> List<(Tag, Key, Key)> {
+  host = network.hosts.first_where(host => host.peer.me.id == id) else panic("no host has this id")
+  host.receipts.map(receipt => (receipt.tag, receipt.key, receipt.server.id))
+}
+
+// Carries every message, while the users hold their data back. Returns the peers that they went to.
+fn carry_without_data(edit network: Network) -> ignorable List<Key> {
+  var path = List<Key>()
+  while not network.wire.is_empty() {
+    at = network.make(:carry(0))
+    path.push(network.hosts[at].peer.me.id)
+    network.check()
+  }
+
+  path
+}
+
+test "a receipt takes one more message, and only a tagged request gets one" {
+  var network = refreshed(eight)
+  submit(edit network, 0, 65, tag: 7)
+  expect carry_the_rest(edit network) == [40, 60, 70, 0]
+  expect receipts_of(network, 0) == [(7, 65, 70)]
+
+  submit(edit network, 0, 65)
+  expect carry_the_rest(edit network) == [40, 60, 70] and receipts_of(network, 0).size == 1
+}
+
+test "a receipt goes straight back in a ring that has no shortcuts" {
+  var network = Network.new(eight, watched)
+  submit(edit network, 0, 65, tag: 7)
+  expect carry_the_rest(edit network) == [10, 20, 30, 40, 50, 60, 70, 0]
+  submit(edit network, 0, 25, tag: 8)
+  expect carry_the_rest(edit network) == [10, 20, 30, 0]
+  expect receipts_of(network, 0) == [(7, 65, 70), (8, 25, 30)]
+}
+
+test "a peer that serves its own request needs no message for the receipt" {
+  var network = refreshed(eight)
+  submit(edit network, 0, 71, tag: u64.max_value())
+  expect network.wire.is_empty() and receipts_of(network, 0) == [(u64.max_value(), 71, 0)]
+}
+
+test "requests with the same tag get a receipt each" (seed: u64) {
+  var network = refreshed(eight), rng = random.new(seed)
+  for key in [Key(5), 25, 25] { submit(edit network, 0, key, tag: 0) }
+  submit(edit network, 10, 25, tag: 0)
+  settle_at_random(edit network, edit rng)
+  expect receipts_of(network, 0).sorted() == [(0, 5, 10), (0, 25, 30), (0, 25, 30)]
+  expect receipts_of(network, 10) == [(0, 25, 30)]
+  expect eight[2..].all(id => receipts_of(network, id).is_empty())
+}
+
+test "there's no receipt while a request waits for a handover" {
+  var network = refreshed(eight)
+  network.join(35, contact: 4)
+  carry_without_data(edit network)
+  submit(edit network, 0, 33, tag: 1)
+  submit(edit network, 40, 34, tag: 2)
+  carry_without_data(edit network)
+  expect network.hosts.all(host => host.receipts.is_empty())
+
+  network.settle()
+  expect receipts_of(network, 0) == [(1, 33, 35)] and receipts_of(network, 40) == [(2, 34, 35)]
+}
+
+test "a request that comes back to its submitter needs no message for its receipt" {
+  var network = refreshed(eight)
+  act(edit network, 40, :leave)
+  carry_without_data(edit network)
+  submit(edit network, 50, 38, tag: 3)
+  expect carry_without_data(edit network) == [0, 20, 30, 40, 50]
+  expect receipts_of(network, 50).is_empty()
+
+  for _ in ["pack", "handover"] { _ = network.make(network.moves()[0]) }
+  expect receipts_of(network, 50) == [(3, 38, 50)]
+  network.settle()
+}
