@@ -176,8 +176,11 @@ pub fn Peer.submit(edit self, key: Key, take request: Request) fails Problem {
 }
 
 // Submits a request as `submit` does, and gives a `receipt` event once it has been served.
+// A leaver isn't cleared before its receipts have come. Once they're all that it's waiting for,
+// this fails with `leaving`, or else more tagged requests could put its leave off for ever.
 pub fn Peer.submit_tagged(edit self, key: Key, take request: Request, tag: Tag) fails Problem {
   if not @is_in_ring() { fail :not_in_ring }
+  if @only_awaits_receipts() { fail :leaving }
   @receipts_due += 1
   @dispatch(:tagged(key, request, tag, @me.address))
 }

@@ -162,6 +162,7 @@ test "a leaver isn't cleared while a request is on its way to it" {
   expect events_of(edit high) == [:deliver(7, "slow")]
   expect high.arc() == Arc { after: 50, through: 50 } and high.successor() == node(50)
   expect low.submit(7, "late") fails :not_in_ring
+  expect low.submit_tagged(7, "late", tag: 1) fails :not_in_ring
   expect low.leave() fails :not_in_ring
   expect low.refresh() fails :not_in_ring
 }

@@ -6,7 +6,8 @@
 // 3. The taker has the peer before the arc `relink` to it.
 // 4. That peer closes its route to the giver.
 // 5. Once that has drained, the giver closes its route to the taker. A leaver can now exit. It
-//    puts this off until its shortcuts have ended, since their errands need that route too.
+//    puts this off until its shortcuts have ended, since their errands need that route too, and
+//    until it has had its receipts.
 // 6. Once that has drained too, the taker is done.
 
 part of ring
@@ -204,10 +205,19 @@ fn Peer.can_close_old_route(self, total: Int) -> Bool {
   @is_draining() and @old_route.total is none and total >= @old_route.arrived
 }
 
-fn Peer.can_finish_handover(self) -> Bool {
+fn Peer.has_heard_all_errands(self) -> Bool {
   @is_draining()
     and @old_route.has_drained()
     and (not @has_released_all() or @is_done_with_shortcuts())
+}
+
+// Whether this peer would have been cleared by now, but for the receipts that are due to it.
+fn Peer.only_awaits_receipts(self) -> Bool {
+  @receipts_due > 0 and @has_released_all() and @has_heard_all_errands()
+}
+
+fn Peer.can_finish_handover(self) -> Bool {
+  @has_heard_all_errands() and not @only_awaits_receipts()
 }
 
 // The old route has drained, so there can be no more stragglers.

@@ -165,7 +165,12 @@ pub fn Network.act(edit self, at: Size, action: Action) {
     }
     :submit_tagged(key, ticket, tag) => {
       hop = host.peer.next_hop(key)
-      host.peer.submit_tagged(key, ticket, tag)
+      host.peer.submit_tagged(key, ticket, tag) catch :leaving {
+        expect host.is_leaving and not host.unconfirmed.is_empty()
+        expect host.peer.arc() is none and not host.to_do.has(:pack)
+        return
+      }
+
       @accepted.push((key, ticket))
       host.unconfirmed.push((ticket, tag))
       if host.expect_hop(hop) is some(envelope) { @wire.push(envelope) }

@@ -4,7 +4,9 @@
 import random
 import ring { Key, Tag }
 import ./network { Network }
-import ./scenes { act, carry_the_rest, eight, refreshed, settle_at_random, submit, watched }
+import ./scenes {
+  act, carry_the_rest, eight, hold_back, refreshed, settle_at_random, submit, watched,
+}
 
 // Returns the tag, key and server of each receipt that the peer has had, even if it has left since.
 fn receipts_of(network: Network, id: Key) -> List<(Tag, Key, Key)> {
@@ -82,5 +84,52 @@ test "a request that comes back to its submitter needs no message for its receip
 
   for _ in ["pack", "handover"] { _ = network.make(network.moves()[0]) }
   expect receipts_of(network, 50) == [(3, 38, 50)]
+  network.settle()
+}
+
+test "a leaver waits for its receipts, and takes tags until it's waiting for nothing else" {
+  var network = refreshed(eight)
+  submit(edit network, 40, 65, tag: 1)
+  for _ in ["to 60", "to 70"] { _ = network.make(:carry(0)) }
+  slow = hold_back(edit network)
+  act(edit network, 40, :leave)
+  submit(edit network, 40, 38, tag: 2)
+  carry_without_data(edit network)
+  submit(edit network, 40, 38, tag: 3)
+  carry_the_rest(edit network)
+  expect network.hosts[4].status is :member and network.hosts[5].peer.owns(40)
+
+  expect network.hosts[4].peer.submit_tagged(38, 0, tag: 4) fails :leaving
+  submit(edit network, 40, each(38, 65))
+  network.wire.push(slow)
+  network.settle()
+  expect receipts_of(network, 40) == [(2, 38, 40), (3, 38, 50), (1, 65, 70)]
+  expect network.hosts[4].status is :cleared
+}
+
+test "a receipt may arrive after the peer that sent it has been cleared" {
+  var network = refreshed(eight)
+  submit(edit network, 0, 40, tag: 1)
+  _ = network.make(:carry(0))
+  slow = hold_back(edit network)
+  act(edit network, 40, :leave)
+  carry_the_rest(edit network)
+  expect network.hosts[4].status is :cleared
+
+  network.wire.push(slow)
+  network.settle()
+  expect receipts_of(network, 0) == [(1, 40, 40)]
+}
+
+test "a receipt that's due doesn't hold up another peer's join or leave" {
+  var network = refreshed(eight)
+  submit(edit network, 40, 65, tag: 1)
+  slow = hold_back(edit network)
+  network.join(35, contact: 4)
+  network.plan_leave(8)
+  carry_the_rest(edit network)
+  expect network.hosts[8].status is :cleared
+
+  network.wire.push(slow)
   network.settle()
 }

@@ -1,7 +1,7 @@
 // Worked examples of shortcuts. Peers are named by their identifiers.
 
 import random
-import ring { Key }
+import ring { Key, Tag }
 import ./network { Action, Network }
 import ./scenes {
   act, carry_the_rest, eight, hold_back, host_of, node, refreshed, settle_at_random, shortcuts_of,
@@ -213,14 +213,15 @@ test "a departed peer's last word may be overtaken by that of a newcomer at its 
   expect network.hosts[1].status is :cleared
 }
 
-test "endless refreshes and requests don't put off a leave" {
+test "endless refreshes and requests, tagged or not, don't put off a leave" {
   var network = refreshed(eight)
   leaver = each(0..eight.size)
+  tag: Tag? = each(none, 7)
   for round in 0..30 {
     if round == 10 { network.act(leaver, :leave) }
     for member in network.members() {
       act(edit network, member.id, :refresh)
-      for key in watched { submit(edit network, member.id, key) }
+      for key in watched { submit(edit network, member.id, key, tag) }
     }
 
     // Each message takes one round, so there are always more on their way.
