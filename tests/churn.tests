@@ -50,20 +50,25 @@ test "the rules hold through random joins, leaves and requests" (seed: u64) {
   network.check_at_rest()
 }
 
-test "the rules hold when peers refresh as the ring changes" (seed: u64) {
+test "the rules hold when peers refresh, and may tag requests, as the ring changes" (seed: u64) {
   var rng = random.new(seed), network = Network.new(ids, watched)
+  has_tags = each(false, true)
   pace = 2 + rng.below(16)
   for _ in 0..1000 {
     if rng.below(pace) > 0 and step(edit network, edit rng) { continue }
     add_work(edit network, edit rng)
     members = network.members()
     network.plan_refresh(position(members[rng.below(members.size)].address))
+    if has_tags {
+      at = position(members[rng.below(members.size)].address)
+      network.plan_request(at, any_of(watched, edit rng), tag: any_of([0, 1, top], edit rng))
+    }
   }
 
   while step(edit network, edit rng) {}
   network.check_at_rest()
 
-  // A shortcut that was miscounted would now keep one of its ends from leaving.
+  // A shortcut or a receipt that was miscounted would now keep a peer from leaving.
   network.refresh_all()
   for member in network.members() { network.plan_leave(position(member.address)) }
   network.settle()

@@ -173,3 +173,38 @@ test "a peer refreshes twice as its target leaves" {
   network.plan_leave(1)
   explore(network)
 }
+
+test "three peers leave together, with a tagged request on its way" {
+  set_time_limit(120s)
+  var network = all_leaving([10, 20, 30])
+  network.plan_request(each(0..3), each(10, 20, 30), tag: 7)
+  explore(network)
+}
+
+test "two leavers wait for receipts from each other" {
+  set_time_limit(120s)
+  var network = each(Network.new([10, 20, 30], watched), refreshed([10, 30]))
+  last = network.hosts.size - 1
+  network.plan_request(0, 30, tag: 7)
+  network.plan_request(last, 10, tag: 7)
+  for at in [0, last] { network.plan_leave(at) }
+  explore(network)
+}
+
+test "a newcomer joins and leaves, with two tagged requests for its arc on their way" {
+  set_time_limit(120s)
+  var network = Network.new([10, 30], watched)
+  network.join(20, contact: 0)
+  network.plan_leave(2)
+  network.plan_request(0, 15, tag: 7)
+  network.plan_request(each(0..3), 15, tag: 7)
+  explore(network)
+}
+
+test "either end of a shortcut leaves as a tagged request goes over it" {
+  set_time_limit(120s)
+  var network = refreshed([10, 20, 30])
+  network.plan_request(0, 30, tag: 7)
+  network.plan_leave(each(0, 2))
+  explore(network)
+}

@@ -4,7 +4,7 @@
 
 import bytes
 import random
-import ring { Key, Message, Node, Peer }
+import ring { Key, Message, Node, Peer, Tag }
 import ./network { position }
 
 const top = u64.max_value()
@@ -22,6 +22,8 @@ type User {
   is_leaving: Bool = false,
   may_exit: Bool = false,
   is_refreshing: Bool = false,
+  // A tagged request's tag is its amount.
+  unconfirmed: List<(Tag, Key)> = [],
 }
 
 // An address is a position in `users`.
@@ -29,6 +31,7 @@ type Town {
   users: List<User?>,
   wire: List<(Size, List<u8>)> = [],
   expected: Totals,
+  served: Set<(Tag, Key, Node)> = Set(),
   rng: random.Rng,
 }
 
@@ -56,7 +59,10 @@ fn Town.read(edit self, at: Size) -> Bool {
 
   match take event {
     :send(address, message) => @wire.push((position(address), bytes.encode(message)))
-    :deliver(key, amount) => add(edit user.totals, key, amount)
+    :deliver(key, amount) => {
+      add(edit user.totals, key, amount)
+      @served.add((Tag(amount), key, user.peer.me))
+    }
     :released(arc, _) => {
       expect user.parcel is none
       user.parcel = user.totals.filter(entry => arc.has(entry.0))
@@ -65,7 +71,7 @@ fn Town.read(edit self, at: Size) -> Bool {
     :acquired(_, _, totals) => user.totals.append(totals)
     :joined => user.is_member = true
     :join_refused(_) | :cleared => {
-      expect not user.is_refreshing
+      expect not user.is_refreshing and user.unconfirmed.is_empty()
       user.may_exit = true
     }
     :leave_refused => user.is_leaving = false
@@ -73,7 +79,11 @@ fn Town.read(edit self, at: Size) -> Bool {
       expect user.is_refreshing
       user.is_refreshing = false
     }
-    :receipt(_, _, _) => panic("no request had a tag")
+    :receipt(tag, key, server) => {
+      expect @served.has((tag, key, server))
+      due = user.unconfirmed.find((tag, key)) else panic("this receipt isn't due")
+      _ = user.unconfirmed.remove(due)
+    }
   }
 
   true
@@ -129,6 +139,20 @@ fn Town.add_work(edit self, at: Size) {
   }
 }
 
+fn Town.submit_tagged(edit self, at: Size) {
+  key = keys[@rng.below(keys.size)]
+  amount = 1 + @rng.below(1 << 30)
+  edit user = @users[at] else return
+  if not user.peer.is_in_ring() { return }
+  user.peer.submit_tagged(key, amount, Tag(amount)) catch :leaving {
+    expect user.is_leaving and not user.unconfirmed.is_empty()
+    return
+  }
+
+  user.unconfirmed.push((Tag(amount), key))
+  add(edit @expected, key, amount)
+}
+
 fn Town.refresh(edit self, at: Size) {
   edit user = @users[at] else return
   if not user.peer.is_in_ring() or user.is_refreshing { return }
@@ -149,11 +173,13 @@ fn Town.settle(edit self) {
 test "users that read their events late lose nothing, and get every answer" (seed: u64) {
   var town = Town(seed)
   has_refreshes = each(false, true)
+  has_tags = each(false, true)
   pace = 20 + town.rng.below(100)
   for _ in 0..20_000 {
     at = town.rng.below(address_count)
     if town.rng.below(pace) == 0 { town.add_work(at) }
     if has_refreshes and town.rng.below(pace) == 0 { town.refresh(at) }
+    if has_tags and town.rng.below(pace) == 0 { town.submit_tagged(at) }
     match town.rng.below(6) {
       0 => _ = town.pack(at)
       1 => _ = town.carry()
@@ -166,6 +192,7 @@ test "users that read their events late lose nothing, and get every answer" (see
   var totals = Totals()
   for user in town.users.filter_map(user => user) {
     expect user.is_member and not user.is_leaving and not user.is_refreshing
+    expect user.unconfirmed.is_empty()
     expect user.totals.all(entry => user.peer.owns(entry.0))
     totals.extend(user.totals)
   }

@@ -3,7 +3,7 @@
 
 import random
 import ring { Key, Tag }
-import ./network { Network }
+import ./network { Network, Record }
 import ./scenes {
   act, carry_the_rest, eight, hold_back, refreshed, settle_at_random, submit, watched,
 }
@@ -132,4 +132,25 @@ test "a receipt that's due doesn't hold up another peer's join or leave" {
 
   network.wire.push(slow)
   network.settle()
+}
+
+test "writes that each wait for the last one's receipt are served in order" (seed: u64) {
+  var network = refreshed(eight), rng = random.new(seed)
+  joins_at = 1 + rng.below(15)
+  leaves_at = joins_at + rng.below(15)
+  for write in 1..=30 {
+    if write == joins_at { network.join(35, contact: rng.below(8)) }
+    if write == leaves_at { network.plan_leave(8) }
+    submit(edit network, 0, 33, tag: Tag(write))
+    while network.hosts[0].receipts.size < write {
+      _ = network.make(rng.choice(network.moves()) else panic("the receipt never came"))
+      network.check()
+    }
+  }
+
+  settle_at_random(edit network, edit rng)
+  receipts = network.hosts[0].receipts
+  expect receipts.map(receipt => receipt.tag) == List.filled_by(30, i => Tag(i + 1))
+  expect receipts.all(receipt => receipt.server.id is 35 | 40)
+  expect network.hosts[4].records.has(Record { key: 33, served: receipts.map(it => it.ticket) })
 }
