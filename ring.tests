@@ -281,6 +281,21 @@ test "an offer that's overtaken by its withdrawal never becomes a shortcut" {
   expect events_of(edit low) == [:refreshed] and low.is_done_with_shortcuts()
 }
 
+test "receipts leave nothing behind but the counts on a peer's two links" {
+  var (low, high) = ring_of_two()
+  before = low
+  for tag in 0..100 {
+    for key in [Key(7), 30] {
+      low.submit_tagged(key, "put", Tag(tag))
+      high.submit_tagged(key, "put", Tag(tag))
+    }
+
+    exchange(edit low, edit high)
+  }
+
+  expect low == Peer { ..before, incoming: low.incoming, outgoing: low.outgoing }
+}
+
 test "a message reads back from bytes and from JSON" (message: TestMessage) {
   expect bytes.try_decode<TestMessage>(bytes.encode(message)) == message
   expect json.try_decode<TestMessage>(json.encode(message)) == message
@@ -318,6 +333,16 @@ test "each kind of message is still written as it was" {
     ),
     (:drop(3), `{"drop":3}`, "c1292403"),
     (:withdraw, `"withdraw"`, "c0399c"),
+    (
+      :route(:tagged(7, "put", 3, "b")),
+      `{"route":{"tagged":[7,"put",3,"b"]}}`,
+      "c1048dc411300743707574034162",
+    ),
+    (
+      :receipt(u64.max_value(), 7),
+      `{"receipt":[18446744073709551615,7]}`,
+      "c2a5581fffffffffffffffff07",
+    ),
   ]
 
   for (body, as_json, as_hex) in samples {
@@ -411,6 +436,22 @@ test "a message about a shortcut or a refresh that isn't there is refused" {
   low.receive(Message { from: node(99), body: :withdraw })
   expect_refused(low, 99, :withdraw)
   expect_refused(low, 99, :decline)
+}
+
+test "a receipt that isn't due is refused" {
+  var (low, high) = ring_of_two()
+  low.submit_tagged(30, "put", tag: 1)
+  pass(edit low, edit high)
+  expect high.next_event() == :deliver(30, "put")
+  pass(edit high, edit low)
+  expect events_of(edit low) == [:receipt(1, 30, node(50))]
+  expect_refused(low, 50, :receipt(1, 30))
+
+  // So is the receipt for a repeat of a request that came back to its submitter.
+  low.receive(Message { from: node(50), body: :route(:tagged(7, "put", 1, "peer-20")) })
+  expect low.next_event() == :deliver(7, "put")
+  receipt = sent(edit low, 20)
+  expect_refused(low, 20, receipt.body)
 }
 
 test "a stranger can't pass for a neighbor by having its identifier" {
