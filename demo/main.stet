@@ -29,7 +29,9 @@ fn Server.handle_events(edit self, edit network: Deque<Packet>) -> Bool {
         Console.print("  {name} takes {arc} from {giver.address}")
         for key, value in entries.values { @values[key] = value }
       }
-      :joined | :receipt(_, _, _) => {}
+      :receipt(tag, key, owner) =>
+        Console.print("  {name} confirms write {tag}: {owner.address} has stored key {key}")
+      :joined => {}
       :refreshed =>
         Console.print("  {name} has shortcuts to {@peer.shortcuts().map(it => it.address)}")
       :leave_refused => Console.print("  {name} is the last one, and stays")
@@ -90,10 +92,10 @@ fn main() {
   cluster.run()
 
   if cluster.peer("ash").next_hop(300) is some(:shortcut(target)) {
-    Console.print("A value goes from ash straight to {target.address}.")
+    Console.print("A value goes from ash straight to {target.address}, and a receipt comes back.")
   }
 
-  cluster.peer("ash").submit(300, Put { value: "pear" })
+  cluster.peer("ash").submit_tagged(300, Put { value: "pear" }, tag: 1)
   cluster.run()
 
   Console.print("They all ask to leave, while a value is on its way.")

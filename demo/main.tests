@@ -8,7 +8,8 @@ test "the last server ends up with every value" {
   printed = stdout.out.utf8_lossy()
   expect printed.contains("beech is refused: duplicate_id\n")
   expect printed.contains("ash has shortcuts to [\"birch\", \"cedar\"]\n")
-  expect printed.contains("A value goes from ash straight to cedar.\n")
+  expect printed.contains("A value goes from ash straight to cedar, and a receipt comes back.\n")
+  expect printed.contains("ash confirms write 1: cedar has stored key 300\n")
   expect printed.ends_with(
     "the last one, and stays\n  cedar has [\"apple\", \"fig\", \"pear\", \"plum\"]\n"
   )
