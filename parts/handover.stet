@@ -217,7 +217,7 @@ fn Peer.only_awaits_receipts(self) -> Bool {
 }
 
 fn Peer.can_finish_handover(self) -> Bool {
-  @has_heard_all_errands() and not @only_awaits_receipts()
+  @has_heard_all_errands() and (@receipts_due == 0 or not @has_released_all())
 }
 
 // The old route has drained, so there can be no more stragglers.
