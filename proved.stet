@@ -5,7 +5,7 @@ part proofs/network
 
 import bytes
 import json
-import ./ring { Key, Label, Message, Node, Peer, Ticket, Token, no_item_is_above_the_sum }
+import ./ring { Key, Label, Message, Node, Peer, Tag, Ticket, Token, no_item_is_above_the_sum }
 
 // Some peers and the network between them. Its methods may be called in any order, so messages may
 // be delayed, reordered or offered to the wrong peer. They aren't lost, repeated or made up.
@@ -55,6 +55,11 @@ pub fn World.submit(edit self, at: Size, key: Key, request: Int) {
   @accepted.push((key, request))
 }
 
+pub fn World.submit_tagged(edit self, at: Size, key: Key, request: Int, tag: Tag) {
+  @peers[at].submit_tagged(key, request, tag)
+  @accepted.push((key, request))
+}
+
 // A message that's refused stays on the wire.
 pub fn World.carry(edit self, position: Size, to: Size) {
   @peers[to].receive(@wire[position])
@@ -96,8 +101,8 @@ pub proof fn no_request_is_delivered_twice(world: World, key: Key, request: Int)
   no_count_is_negative(world.peers, world.wire, :request(key, request))
 }
 
-// By the time its user hears that it may exit, a peer has no arc, shortcut or refresh, and no
-// request or turn waits at it.
+// By the time its user hears that it may exit, a peer has no arc, shortcut or refresh, no
+// request or turn waits at it, and no receipt is due to it.
 pub proof fn a_cleared_peer_holds_nothing(world: World, at: Size) {
   require at < world.peers.size
 

@@ -31,8 +31,10 @@ test "the network that's proved about lets a peer join, leave and come back" {
 
   network.submit(0, 30, 8)
   network.submit(0, 20, 7)
+  network.submit_tagged(1, 10, 6, tag: 5)
   network.leave(1)
   network.settle()
+  expect network.receipts == [("b", 5, 10)]
   expect network.peers.map(peer => peer.is_in_ring()) == [true, false, true]
 
   network.join(node(20, "b"), contact: "c")
@@ -61,8 +63,9 @@ test "the world that's proved about moves keys and delivers requests" {
   expect world.peers[1].owns(20)
 
   world.submit(0, 20, 7)
+  world.submit_tagged(1, 10, 8, tag: 5)
   world.leave(1)
   world.settle()
-  expect world.delivered == [(20, 7)] and world.peers[0].owns(20)
+  expect world.delivered == [(10, 8), (20, 7)] and world.peers[0].owns(20)
   expect not world.peers[1].is_in_ring()
 }

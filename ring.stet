@@ -179,6 +179,38 @@ pub fn Peer.submit(edit self, key: Key, take request: Request) fails Problem {
 // A leaver isn't cleared before its receipts have come. Once they're all that it's waiting for,
 // this fails with `leaving`, or else more tagged requests could put its leave off for ever.
 pub fn Peer.submit_tagged(edit self, key: Key, take request: Request, tag: Tag) fails Problem {
+  claim terminates
+  claim fails == (not (old self).is_in_ring() or (old self).only_awaits_receipts())
+  claim if (old self).arc() is not none or (old self).phase is :packing(_) { succeeds }
+  claim if fails { identical(self, old self) }
+  claim if (old self).is_valid() { @is_valid() }
+  claim if (old self).is_sound() { @is_sound() }
+  claim if succeeds {
+    every ticket: Ticket {
+      @balance(ticket) == (old self).balance(ticket) + ticket.among(:tag(@me.address, tag, key))
+    }
+  }
+
+  claim if succeeds {
+    every token: Token<Request> {
+      added = if identical(token, :request(key, old request)) { 1 } else { 0 }
+      @count(token) == (old self).count(token) + added
+    }
+  }
+
+  // The request goes where `next_hop` said that it would. If that's here, it takes no message.
+  claim if succeeds and (old self).next_hop(key) is some(hop) {
+    match hop {
+      :here => identical(
+        @events.items(),
+        (old @events).items() + [:deliver(key, old request), :receipt(tag, key, @me)],
+      )
+      :successor(node) | :handover(node) | :shortcut(node) => @events.size == old @events.size + 1
+        and @events.items().last() is some(:send(to, _))
+        and to == node.address
+    }
+  }
+
   if not @is_in_ring() { fail :not_in_ring }
   if @only_awaits_receipts() { fail :leaving }
   @receipts_due += 1
@@ -269,7 +301,7 @@ pub fn Peer.next_event(edit self) -> Event<Request, Cargo>? {
 
   claim if (old self).is_sound() { @is_sound() }
   claim every ticket: Ticket {
-    taken = if result is some(event) { event.holds(ticket) } else { 0 }
+    taken = if result is some(event) { event.holds(@me.address, ticket) } else { 0 }
     @balance(ticket) == (old self).balance(ticket) - taken
   }
 

@@ -156,6 +156,7 @@ fn Peer.dispatch_waiting(edit self) {
     held: @held,
     offered: @offered,
     sweep: @sweep,
+    receipts_due: @receipts_due,
   })
 
   claim @outgoing.node == old @outgoing.node and @waiting.is_empty()

@@ -32,7 +32,7 @@ internal spec fn Ticket.issuer(self) -> Text? {
     :admission(address) | :reservation(address) | :route(address) | :reply(address) => address
     :link(address, _) | :taking(address, _, _) | :receipt(address) => address
     :giving(it) => it.giver
-    :relink(_, _) | :close(_) | :traffic(_) | :identifier(_) => none
+    :relink(_, _) | :close(_) | :tag(_, _, _) | :traffic(_) | :identifier(_) => none
   }
 }
 
@@ -83,19 +83,19 @@ internal proof fn Peer.counts_its_traffic(self, address: Text) {
   require @is_sound() and @holds(:route(address)) <= 0 and not @runs_at(address)
   claim @holds(:traffic(address)) >= 0
   claim every event in @events.items() {
-    @holds(:traffic(address)) >= event.holds(:traffic(address))
+    @holds(:traffic(address)) >= event.holds(@me.address, :traffic(address))
   }
 
   no_item_is_above_the_sum(@held.links, link => link.holds(:route(address)))
   no_item_is_above_the_sum(@held.links, link => link.holds(:traffic(address)))
-  no_item_is_above_the_sum(@events.items(), event => event.holds(:route(address)))
-  no_item_is_above_the_sum(@events.items(), event => event.holds(:traffic(address)))
+  no_item_is_above_the_sum(@events.items(), event => event.holds(@me.address, :route(address)))
+  no_item_is_above_the_sum(@events.items(), event => event.holds(@me.address, :traffic(address)))
 }
 
 internal proof fn Peer.holds_its_events(self, event: Event<Request, Cargo>) {
   require @events.items().has(event)
   claim every ticket: Ticket {
-    if not ticket.can_be_owed() { @holds(ticket) >= event.holds(ticket) }
+    if not ticket.can_be_owed() { @holds(ticket) >= event.holds(@me.address, ticket) }
   }
 }
 
@@ -114,7 +114,11 @@ internal proof fn Peer.answers_for_its_id(self, id: Key) {
   claim @count(:key(id)) + @balance(:identifier(id))
     >= if @is_in_ring() and @me.id == id { 1 } else { 0 }
 
-  sum_le(@events.items(), event => -event.holds(:identifier(id)), event => event.count(:key(id)))
+  sum_le(
+    @events.items(),
+    event => -event.holds(@me.address, :identifier(id)),
+    event => event.count(:key(id)),
+  )
 }
 
 internal proof fn no_item_is_above_the_sum<T: Exact>(items: [T], f: fn(T) -> Int) {

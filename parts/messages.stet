@@ -41,6 +41,8 @@ fn Peer.send(edit self, address: Str, take body: Body<Request, Cargo>) {
     }
   }
 
+  proved require if body is :receipt(_, key) { @has_just_delivered(key) }
+
   @events.push_back(:send(address, Message { from: @me, body }))
 }
 
@@ -80,6 +82,11 @@ fn Peer.handle(edit self, take message: Message<Request, Cargo>) {
   claim if @phase is :packing(_) { (old self).phase is :packing(_) }
   claim if @phase is :forwarding(_) or (old self).phase is :forwarding(_) {
     @phase == (old self).phase
+  }
+
+  // A receipt names the peer that sent it.
+  claim if (old message).body is :receipt(tag, key) {
+    identical(@events.items(), (old @events).items() + [:receipt(tag, key, (old message).from)])
   }
 
   claim every label: Label {

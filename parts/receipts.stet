@@ -3,9 +3,28 @@
 
 part of ring
 
+spec fn Peer.has_just_delivered(self, key: Key) -> Bool {
+  @events.items().last() is some(:deliver(other, _)) and other == key
+}
+
+// Whether the peer's only events since then deliver this request, and then give or send its
+// receipt.
+spec fn Peer.has_confirmed(self, errand: Errand<Request>, since: Peer<Request, Cargo>) -> Bool {
+  :tagged(key, request, tag, submitter) = errand else return false
+  receipt: Event<Request, Cargo> = if submitter == @me.address and since.receipts_due > 0 {
+    :receipt(tag, key, @me)
+  } else {
+    :send(submitter, Message { from: @me, body: :receipt(tag, key) })
+  }
+
+  identical(@events.items(), since.events.items() + [:deliver(key, request), receipt])
+}
+
 // If a repeated request names this peer when no receipt is due, its receipt is sent like any other,
 // so that `receive` reports it.
 fn Peer.give_receipt(edit self, submitter: Str, tag: Tag, key: Key) {
+  proved require @has_just_delivered(key)
+
   if submitter == @me.address and @receipts_due > 0 {
     @accept_receipt(tag, key, @me)
   } else {

@@ -75,6 +75,10 @@ fn Peer.dispatch(edit self, take errand: Errand<Request>) {
     @has_told_duplicate(newcomer, since: old self) == (newcomer.id == @me.id and @arc() is not none)
   }
 
+  claim if old errand is :tagged(key, _, _, _) {
+    @has_confirmed(old errand, since: old self) == @owns(key)
+  }
+
   match @hop(errand.key()) {
     :here => match take errand {
       :request(key, request) => @deliver(key, request)

@@ -37,7 +37,7 @@ internal spec fn View.after<Request: Owned, Cargo: Owned>(
       standing: :outside,
     }
     :cleared if is_member and not @has_key => View { ..self, standing: :outside }
-    :leave_refused | :refreshed if is_member => self
+    :leave_refused | :refreshed | :receipt(_, _, _) if is_member => self
     else => none
   }
 }

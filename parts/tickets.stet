@@ -19,6 +19,7 @@ internal spec type Ticket =
   | taking(Text, Text, Key?)  // The same of a taker and its giver. It has a Handoff's other fields.
   | relink(Text, Text)  // A label expects this message, from the first peer to the second.
   | close(Text)  // A label expects this message, to this peer.
+  | tag(Text, Tag, Key)  // This peer's user, and not the peer, expects this very receipt.
   // Nobody issues this one. Each errand or request for a link holds one for the peer that it's
   // going to, which then keeps it, and its sender is one short.
   | traffic(Text)
@@ -74,6 +75,10 @@ spec fn of_offer(holder: Text, target: Text, ticket: Ticket) -> Int {
   ticket.among(:reply(holder)) + ticket.among(:route(target))
 }
 
+spec fn of_receipt(submitter: Text, tag: Tag, key: Key, ticket: Ticket) -> Int {
+  ticket.among(:receipt(submitter)) + ticket.among(:tag(submitter, tag, key))
+}
+
 spec fn of_leaver(leaver: Key?, ticket: Ticket) -> Int {
   if leaver is some(id) { ticket.among(:identifier(id)) } else { 0 }
 }
@@ -115,7 +120,7 @@ spec fn Errand.holds(self, ticket: Ticket) -> Int {
     :request(_, _) => 0
     :join(newcomer) => of_newcomer(newcomer.address, ticket)
     :lookup(_, asker) => of_lookup(asker.address, ticket)
-    :tagged(_, _, _, submitter) => ticket.among(:receipt(submitter))
+    :tagged(key, _, tag, submitter) => of_receipt(submitter, tag, key, ticket)
   }
 }
 
@@ -143,7 +148,7 @@ internal spec fn Message.holds(self, to: Text, ticket: Ticket) -> Int {
     :decline => of_lookup(to, ticket)
     :drop(total) => ticket.among(:route(to)) - of_traffic(to, total, ticket)
     :withdraw => ticket.among(:reply(to))
-    :receipt(_, _) => ticket.among(:receipt(to))
+    :receipt(tag, key) => of_receipt(to, tag, key, ticket)
   }
 }
 
@@ -155,8 +160,13 @@ spec fn Handoff.holds(self, ticket: Ticket) -> Int {
   }
 }
 
-internal spec fn Event.holds(self, ticket: Ticket) -> Int {
-  if self is :send(to, message) { message.holds(to, ticket) } else { 0 }
+// For an event of the peer at the address `me`.
+internal spec fn Event.holds(self, me: Text, ticket: Ticket) -> Int {
+  match self {
+    :send(to, message) => message.holds(to, ticket)
+    :receipt(tag, key, _) => ticket.among(:tag(me, tag, key))
+    else => 0
+  }
 }
 
 // For the holder's end of a shortcut.
@@ -190,6 +200,7 @@ internal spec fn Peer.issues(self, ticket: Ticket) -> Int {
   me = @me.address
   if @phase is :gone { return 0 }
   if @phase is :knocking { return of_newcomer(me, ticket) }
+  if ticket == :receipt(me) { return @receipts_due }
 
   is_open = @old_route.total is none
   incoming = if @has_released_all() { 0 } else { ticket.among(:route(me)) }
@@ -255,7 +266,7 @@ internal spec fn Peer.holds(self, ticket: Ticket) -> Int {
     + @offered.holds(@me.address, ticket)
     + @turns.items().sum(turn => turn.holds(ticket))
     + @waiting.sum(errand => errand.holds(ticket))
-    + @events.items().sum(event => event.holds(ticket))
+    + @events.items().sum(event => event.holds(@me.address, ticket))
 }
 
 internal spec fn Peer.balance(self, ticket: Ticket) -> Int { @holds(ticket) - @issues(ticket) }

@@ -10,13 +10,14 @@ internal spec fn Peer.has_cleared_event(self) -> Bool {
 }
 
 // Whether the peer has no arc, even one that it has released, and no shortcut or refresh, and
-// nothing waits at it.
+// nothing waits at it or is due to it.
 internal spec fn Peer.holds_nothing(self) -> Bool {
   @arc() is none
     and @transfer() is none
     and @turns.is_empty()
     and @waiting.is_empty()
     and @is_done_with_shortcuts()
+    and @receipts_due == 0
 }
 
 // Whether the peer hasn't begun to leave, given up its whole arc or been cleared.
@@ -49,6 +50,6 @@ internal spec fn Peer.is_tidy(self) -> Bool {
     and (@phase is not :knocking or @departure is :staying)
     and (@waiting.is_empty() or @awaits_arc() or (@phase is :gone and not @is_cleared()))
     and (not @has_cleared_event() or @is_cleared())
-    and (@is_in_ring() or @is_done_with_shortcuts())
+    and (@is_in_ring() or (@is_done_with_shortcuts() and @receipts_due == 0))
     and (@departure is :staying or @has_ended_its_shortcuts())
 }

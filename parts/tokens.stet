@@ -51,7 +51,12 @@ spec fn count_refresh<Request: Owned>(is_there: Bool, token: Token<Request>) -> 
 }
 
 spec fn Errand.count(self, token: Token<Request>) -> Int {
-  if self is :request(key, request) and identical(token, :request(key, request)) { 1 } else { 0 }
+  if self is :request(key, request) | :tagged(key, request, _, _)
+      and identical(token, :request(key, request)) {
+    1
+  } else {
+    0
+  }
 }
 
 // Whether the peer has released this key, and not yet sent it.

@@ -10,10 +10,16 @@ pub type Network {
   peers: List<Peer<Int, Int>>,
   wire: List<Envelope> = [],
   labels: ProofOnly<List<Label>> = proof_only([]),
+  // The tagged requests that were accepted, and the receipts that were read, by each peer's
+  // address.
+  tagged: List<(Text, Tag, Key)> = [],
+  receipts: List<(Text, Tag, Key)> = [],
 }
   claim every peer in @peers { peer.is_sound() }
   claim has_distinct_addresses(@peers)
-  claim every ticket: Ticket { balance(@peers, @wire, @labels, ticket) == 0 }
+  claim every ticket: Ticket {
+    balance(@peers, @wire, @labels, ticket) == issued_by_users(@tagged, @receipts, ticket)
+  }
   claim every key: Key { places_of(@peers, @wire, key) == 1 }
 
 // What a Network's user may not do.
@@ -31,6 +37,15 @@ spec fn balance(peers: [Peer<Int, Int>], wire: [Envelope], labels: [Label], tick
   peers.sum(peer => peer.balance(ticket))
     + wire.sum(envelope => envelope.message.holds(envelope.to, ticket))
     + labels.sum(label => label.balance(ticket))
+}
+
+spec fn issued_by_users(
+  tagged: [(Text, Tag, Key)],
+  receipts: [(Text, Tag, Key)],
+  ticket: Ticket,
+) -> Int {
+  :tag(address, tag, key) = ticket else return 0
+  tagged.count_of((address, tag, key)) - receipts.count_of((address, tag, key))
 }
 
 spec fn places_of(peers: [Peer<Int, Int>], wire: [Envelope], key: Key) -> Int {
@@ -60,8 +75,17 @@ pub fn Network.submit(edit self, at: Size, key: Key, request: Int) {
   @peers[at].submit(key, request)
 }
 
+pub fn Network.submit_tagged(edit self, at: Size, key: Key, request: Int, tag: Tag) {
+  @peers[at].submit_tagged(key, request, tag)
+  @tagged.push((@peers[at].me.address, tag, key))
+}
+
 pub fn Network.handle_event(edit self, at: Size) {
-  if @peers[at].next_event() is some(:send(to, message)) { @wire.push(Envelope { to, message }) }
+  match @peers[at].next_event() {
+    some(:send(to, message)) => @wire.push(Envelope { to, message })
+    some(:receipt(tag, key, _)) => @receipts.push((@peers[at].me.address, tag, key))
+    else => {}
+  }
 }
 
 // A message that's refused stays on the wire. A newcomer's first one may reach a peer that has
@@ -134,6 +158,26 @@ pub proof fn nothing_can_be_routed_to_a_cleared_peer(network: Network, address: 
   }
 }
 
+// For each tag and key, no more receipts are read at an address than requests were accepted there.
+// If there are fewer, the request or its receipt is still in a peer or a message.
+pub proof fn each_tagged_request_gets_one_receipt(
+  network: Network,
+  address: Text,
+  tag: Tag,
+  key: Key,
+) {
+  spec accepted = network.tagged.count_of((address, tag, key))
+  spec confirmed = network.receipts.count_of((address, tag, key))
+  claim confirmed <= accepted
+  claim (confirmed < accepted) == network.holds(:tag(address, tag, key))
+
+  ticket = Ticket.tag(address, tag, key)
+  prove balance(network.peers, network.wire, network.labels, ticket) == accepted - confirmed
+  no_item_is_above_the_sum(network.peers, peer => peer.balance(ticket))
+  no_item_is_above_the_sum(network.wire, envelope => envelope.message.holds(envelope.to, ticket))
+  no_item_is_above_the_sum(network.labels, label => label.balance(ticket))
+}
+
 // A leaver is a member until it's cleared, even after it has released its arc.
 pub proof fn no_two_members_share_an_id(network: Network, a: Size, b: Size) {
   require a < b < network.peers.size
@@ -184,6 +228,7 @@ spec fn Network.holds(self, ticket: Ticket) -> Bool {
 spec fn Network.issues(self, ticket: Ticket) -> Bool {
   (any peer in @peers { peer.issues(ticket) > 0 })
     or (any label in @labels { label.issues(ticket) > 0 })
+    or issued_by_users(@tagged, @receipts, ticket) > 0
 }
 
 // If nobody issues a ticket or is short of it, nobody has one.
@@ -193,7 +238,7 @@ proof fn nobody_holds(network: Network, ticket: Ticket) {
   require every envelope in network.wire { envelope.message.holds(envelope.to, ticket) >= 0 }
   claim not network.holds(ticket)
 
-  prove balance(network.peers, network.wire, network.labels, ticket) == 0
+  prove balance(network.peers, network.wire, network.labels, ticket) <= 0
 
   no_item_is_above_the_sum(network.labels, label => label.balance(ticket))
 }
