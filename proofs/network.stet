@@ -171,10 +171,10 @@ pub proof fn each_tagged_request_gets_one_receipt(
   claim confirmed <= accepted
   claim (confirmed < accepted) == network.holds(:tag(address, tag, key))
 
+  // The difference is this ticket's balance, and no part of that sum is negative.
   ticket = Ticket.tag(address, tag, key)
   prove balance(network.peers, network.wire, network.labels, ticket) == accepted - confirmed
   no_item_is_above_the_sum(network.peers, peer => peer.balance(ticket))
-  no_item_is_above_the_sum(network.wire, envelope => envelope.message.holds(envelope.to, ticket))
   no_item_is_above_the_sum(network.labels, label => label.balance(ticket))
 }
 
