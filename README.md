@@ -22,6 +22,7 @@ fn step(edit peers: List<MyPeer>, at: Int) -> Bool {
     :cleared => Console.print("peer {at} may exit")
     :leave_refused => Console.print("peer {at} is the last one")
     :refreshed => Console.print("peer {at} has new shortcuts")
+    :receipt(tag, _, _) => Console.print("peer {at} knows that request {tag} was served")
   }
 
   true
@@ -44,7 +45,7 @@ peer 1 serves hello for key 150
 peer 1 gets the data for (200, 100]
 peer 0 may exit
 ```
-demo/main.stet is a small key-value store that sends its messages as bytes, uses shortcuts, and moves its values with their arcs.
+demo/main.stet is a small key-value store that sends its messages as bytes, uses shortcuts, confirms a write, and moves its values with their arcs.
 
 | Call | What it does |
 |-|-|
@@ -52,6 +53,7 @@ demo/main.stet is a small key-value store that sends its messages as bytes, uses
 | `Peer.join(me, contact)` | Asks to join through any member. The answer is `joined` or `join_refused`. |
 | `leave()` | Asks to leave. Keep running the peer until `cleared` or `leave_refused`. |
 | `submit(key, request)` | Routes a request to the key's owner, which gets a `deliver` event. |
+| `submit_tagged(key, request, tag)` | Does the same, and gives `receipt(tag, key, server)` once the request has been served. |
 | `refresh()` | Starts to find new shortcuts, and gives `refreshed` when it has ended. Asking again before then does nothing. A leaver fails with `leaving`. |
 | `shortcuts()` | Lists the peer's shortcuts, each once, nearest first going clockwise. |
 | `hand_over(cargo)` | Answers a `released` event with the arc's data, now or later. The new owner gets it in an `acquired` event, before any of the arc's requests. |
@@ -59,6 +61,17 @@ demo/main.stet is a small key-value store that sends its messages as bytes, uses
 | `next_event()` | Returns the oldest event. Take them all, in order, after each of the calls above. |
 | `next_hop(key)` | Says where a request goes from this peer: `here`, to its `successor`, over a `shortcut`, or after a `handover`. |
 | `arc()`, `owns(key)`, `predecessor()`, `successor()`, `is_in_ring()` | Describe the peer as it is after all of its events. |
+
+## Receipts
+**Requests can be served out of order,** even two from one peer for one key. Messages may overtake each other, and even if yours never do, a handover can reorder requests. To keep your writes in order, use `submit_tagged`, and submit each one only when you have the receipt for the one before.
+
+A tag is any 64-bit number. Tags aren't checked, so two requests with the same one get a receipt each, and receipts may come in any order. A request from `submit` gets none.
+
+The owner's user sees an ordinary `deliver`, and makes no further call. The next event sends the receipt straight to the submitter, or is the receipt itself if the owner submitted the request. So finish serving a request before you act on the next event, or its receipt will come too soon.
+
+A leaver isn't cleared until it has had all of its receipts. Once they're all that it's waiting for, `submit_tagged` fails with `leaving`, so that more can't put its leave off for ever. Finish a run of ordered writes before you call `leave`.
+
+A peer from before this package had receipts can't read their messages, so upgrade the whole ring before any peer tags a request.
 
 ## Shortcuts
 Without shortcuts, requests go from successor to successor, so one may pass every peer. So do joins, and n of them at once can take about n²/2 messages.
@@ -93,19 +106,23 @@ Both ends of a shortcut know of it. To end it, each sends the other one last mes
 ## What's proved
 These hold for any number of peers, and any order of calls and deliveries, so long as no message is lost, repeated or made up (proved.stet). They're checked for requests and cargo that are Ints.
 - Every key has exactly one owner, or is in exactly one handover.
-- Every request that was accepted has been delivered once, or is still in a peer or a message, once.
-- From the moment that a peer gives `cleared`, it has no arc, shortcut or refresh, and no request or newcomer waits at it.
+- Every request that was accepted, tagged or not, has been delivered once, or is still in a peer or a message, once.
+- From the moment that a peer gives `cleared`, it has no arc, shortcut or refresh, no request or newcomer waits at it, and it's waiting for no receipt.
 - Every refresh that started has given one `refreshed` event, or is still under way.
 
 These also need each message to go to the address in its `send` event, and no two running peers to share an address (proofs/network.stet). An address may be used again once its peer is cleared or refused.
-- Nothing is on its way to a peer that has been cleared or refused, apart from a newcomer's first message. That includes every message about a shortcut or a refresh. No peer has it as its successor or a shortcut, or names it in `next_hop`, and that stays so until another peer takes its address.
+- Nothing is on its way to a peer that has been cleared or refused, apart from a newcomer's first message. That includes every message about a shortcut or a refresh, and every receipt. No peer has it as its successor or a shortcut, or names it in `next_hop`, and that stays so until another peer takes its address.
+- Each tagged request that was accepted has had one receipt with its tag and key, at the address that submitted it, or else the request or its receipt is still in a peer or a message. There are no other receipts.
 - No two members have the same identifier. A leaver counts as a member until it's cleared.
 
 For one peer:
 - It only delivers a request while it owns the key.
 - Its events are safe to act on in order, however late you read them. A `deliver` only comes when the events before it say that the peer is a member and has that key. Once you've read them all, they add up to just what `owns` and `is_in_ring` say.
 - After `cleared` or `join_refused`, its only events are `send`s of the answer `contact_not_in_ring`.
-- `next_hop` says `here` for just the keys that it owns. It says `handover`, and names the taker, for just the keys that it gave up in the handover that's under way. For any other key it names `successor()`, or a shortcut that doesn't pass the key, and none of those peers gets nearer without passing it. `submit` sends a request where `next_hop` says.
+- `next_hop` says `here` for just the keys that it owns. It says `handover`, and names the taker, for just the keys that it gave up in the handover that's under way. For any other key it names `successor()`, or a shortcut that doesn't pass the key, and none of those peers gets nearer without passing it. `submit` and `submit_tagged` send a request where `next_hop` says.
+- When it serves a tagged request, its next event gives that request's receipt, or sends it to the submitter. It only ever sends a receipt just after it has delivered a request for that key. A receipt that arrives in a message names that message's sender.
+- A tagged request for a key that it owns is delivered and confirmed at once, with no message.
+- It refuses a tagged request just if it isn't in the ring, or is a leaver that's only waiting for receipts. A leaver never refuses one before it has handed its arc over.
 - `hand_over` succeeds just when a released arc is waiting for its data, and sends that data to the taker.
 - It always takes a newcomer's first message, and never answers `contact_not_in_ring` while it's in the ring. A member lets the newcomer wait for a turn or passes its join on, unless it has the same identifier and still owns that key.
 - When it acts on a join, it answers `duplicate_id` just if the newcomer has its identifier and it still owns that key.
@@ -113,7 +130,7 @@ For one peer:
 - It never gives up its whole arc, or gives `cleared`, unless its user has called `leave`.
 - When its turn to leave comes, the leave is refused just if it's its own successor and no newcomer is waiting at it.
 - While it's leaving, it has no shortcuts and refuses to refresh.
-- `leave`, `submit`, `refresh` and `receive` never loop forever.
+- `leave`, `submit`, `submit_tagged`, `refresh` and `receive` never loop forever.
 - A call that's refused changes nothing.
 
 A message reads back unchanged from bytes and from JSON. That too is checked for requests and cargo that are Ints.
@@ -121,7 +138,8 @@ A message reads back unchanged from bytes and from JSON. That too is checked for
 The proofs don't say that anything ever happens. A ring whose peers refused most messages would meet them, so that part is tested.
 
 ## What's only tested
-- Once no new ones are made, every join, leave, request and refresh finishes, and the ring ends up linked in order. No message is refused on the way.
+- Once no new ones are made, every join, leave, request and refresh finishes, every receipt arrives, and the ring ends up linked in order. No message is refused on the way.
+- A receipt only comes after its own request has been served, and names the peer that served it. It takes no message if the request came back to its submitter.
 - A `released` event names the arc's taker. An `acquired` event names its giver, and has the data that the giver passed to `hand_over`.
 - Requests follow a released arc at least until its taker owns it.
 - A newcomer's `join_refused` event gives the reason that it was sent.
@@ -131,4 +149,6 @@ Those are tested in every possible order of events for some scenarios of up to f
 
 Other tests check that a refresh of a ring at rest finds just the right peers, and that one skips a leaver, leaves nothing behind in memory, and keeps old shortcuts until they're replaced. They also check the costs among 1,000 peers, that endless refreshes and requests don't put off a leave, and that a ring in which nobody refreshes says what it did before there were shortcuts.
 
-The counts of messages are checked for overflow at run time.
+For receipts, tests check that writes which wait for them keep their order through a join and a leave, that they leave nothing behind in memory, that endless tagged requests don't put off a leave, and that a ring in which nobody tags a request says what it did before there were receipts.
+
+The counts of messages and receipts are checked for overflow at run time.
