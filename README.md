@@ -104,38 +104,41 @@ Each peer guards the link from its predecessor. A join reserves the link that it
 Both ends of a shortcut know of it. To end it, each sends the other one last message, and the holder's says how many it sent before. A leaver waits for all of those, and for the answer to its own refresh.
 
 ## What's proved
-These hold for any number of peers, and any order of calls and deliveries, so long as no message is lost, repeated or made up (proved.stet). They're checked for requests and cargo that are Ints.
+The proofs use Ints as requests and cargo, and leave two things to the tests. They don't say that a join, leave, request or refresh ever finishes, so a ring whose peers refused most messages would meet them. Nor do they rule out a panic, or cover a call that ends in one.
+
+These hold for any number of peers, and any order of calls and deliveries, so long as no message is lost, repeated or made up (proved.stet).
 - Every key has exactly one owner, or is in exactly one handover.
-- Every request that was accepted, tagged or not, has been delivered once, or is still in a peer or a message, once.
+- Every request that was accepted, tagged or not, has been delivered once or is still on its way. None is lost or doubled.
 - From the moment that a peer gives `cleared`, it has no arc, shortcut or refresh, no request or newcomer waits at it, and it's waiting for no receipt.
 - Every refresh that started has given one `refreshed` event, or is still under way.
 
 These also need each message to go to the address in its `send` event, and no two running peers to share an address (proofs/network.stet). An address may be used again once its peer is cleared or refused.
 - Nothing is on its way to a peer that has been cleared or refused, apart from a newcomer's first message. That includes every message about a shortcut or a refresh, and every receipt. No peer has it as its successor or a shortcut, or names it in `next_hop`, and that stays so until another peer takes its address.
-- Each tagged request that was accepted has had one receipt with its tag and key, at the address that submitted it, or else the request or its receipt is still in a peer or a message. There are no other receipts.
+- Each tagged request that was accepted has had one receipt with its tag and key, at the address that submitted it, or else the request or its receipt is still on its way. There are no other receipts.
 - No two members have the same identifier. A leaver counts as a member until it's cleared.
 
-For one peer:
+For one peer's events and requests:
 - It only delivers a request while it owns the key.
 - Its events are safe to act on in order, however late you read them. A `deliver` only comes when the events before it say that the peer is a member and has that key. Once you've read them all, they add up to just what `owns` and `is_in_ring` say.
 - After `cleared` or `join_refused`, its only events are `send`s of the answer `contact_not_in_ring`.
 - `next_hop` says `here` for just the keys that it owns. It says `handover`, and names the taker, for just the keys that it gave up in the handover that's under way. For any other key it names `successor()`, or a shortcut that doesn't pass the key, and none of those peers gets nearer without passing it. `submit` and `submit_tagged` send a request where `next_hop` says.
 - When it serves a tagged request, its next event gives that request's receipt, or sends it to the submitter. It only ever sends a receipt just after it has delivered a request for that key. A receipt that arrives in a message names that message's sender.
-- A tagged request for a key that it owns is delivered and confirmed at once, with no message.
-- It refuses a tagged request just if it isn't in the ring, or is a leaver that's only waiting for receipts. A leaver never refuses one before it has handed its arc over.
+- If it submits a tagged request for a key that it owns, it gets the `deliver` and then the receipt at once, with no message.
+- It refuses a tagged request if it isn't in the ring. A member always takes one, unless it's a leaver that has already handed its arc over. Just when such a leaver starts to refuse isn't proved.
+
+For one peer's joins and leaves:
 - `hand_over` succeeds just when a released arc is waiting for its data, and sends that data to the taker.
-- It always takes a newcomer's first message, and never answers `contact_not_in_ring` while it's in the ring. A member lets the newcomer wait for a turn or passes its join on, unless it has the same identifier and still owns that key.
-- When it acts on a join, it answers `duplicate_id` just if the newcomer has its identifier and it still owns that key.
+- It always takes a newcomer's first message, and never answers `contact_not_in_ring` while it's in the ring. A member puts the newcomer in line, passes its join on, or answers `duplicate_id`.
+- It answers a join with `duplicate_id` just if the newcomer has the same identifier as itself, and it still owns that key.
 - Of the newcomers that wait at it, it admits the oldest first, and those that stay keep their order.
 - It never gives up its whole arc, or gives `cleared`, unless its user has called `leave`.
 - When its turn to leave comes, the leave is refused just if it's its own successor and no newcomer is waiting at it.
 - While it's leaving, it has no shortcuts and refuses to refresh.
+
+For calls and messages:
 - `leave`, `submit`, `submit_tagged`, `refresh` and `receive` never loop forever.
 - A call that's refused changes nothing.
-
-A message reads back unchanged from bytes and from JSON. That too is checked for requests and cargo that are Ints.
-
-The proofs don't say that anything ever happens. A ring whose peers refused most messages would meet them, so that part is tested.
+- A message reads back unchanged from bytes and from JSON.
 
 ## What's only tested
 - Once no new ones are made, every join, leave, request and refresh finishes, every receipt arrives, and the ring ends up linked in order. No message is refused on the way.
@@ -145,10 +148,10 @@ The proofs don't say that anything ever happens. A ring whose peers refused most
 - A newcomer's `join_refused` event gives the reason that it was sent.
 - `shortcuts` lists each peer once, nearest first.
 
-Those are tested in every possible order of events for some scenarios of up to five peers, and in long random runs. One more run has 400 peers join at once and then leave at once. Smaller tests check that a leave waits behind the newcomers that came before it, that messages which are out of place are refused, and that each kind of message keeps its form in bytes and JSON.
+Those are tested in every possible order of events for some scenarios of up to five peers, and in long random runs. One more run has 400 peers join at once and then leave at once. Smaller tests check that a leave waits behind the newcomers that came before it, that messages which are out of place are refused, that random calls and messages cause no panic, and that each kind of message keeps its form in bytes and JSON.
 
 Other tests check that a refresh of a ring at rest finds just the right peers, and that one skips a leaver, leaves nothing behind in memory, and keeps old shortcuts until they're replaced. They also check the costs among 1,000 peers, that endless refreshes and requests don't put off a leave, and that a ring in which nobody refreshes says what it did before there were shortcuts.
 
-For receipts, tests check that writes which wait for them keep their order through a join and a leave, that they leave nothing behind in memory, that endless tagged requests don't put off a leave, and that a ring in which nobody tags a request says what it did before there were receipts.
+For receipts, tests check that writes which wait for them keep their order through a join and a leave, that they leave nothing behind in memory, that endless tagged requests don't put off a leave, and that a ring in which nobody tags a request says what it did before there were receipts. They also check that a leaver refuses a tagged request once it's only waiting for receipts, and never when none is due. No test checks that it takes one after handing over, while it's waiting for both a receipt and something else.
 
 The counts of messages and receipts are checked for overflow at run time.
