@@ -30,3 +30,31 @@ These costs only matter in a very large burst, so I don't call them bugs.
 - README.md called it proved that a leaver refuses a tagged request just when it's only waiting for receipts. The claim and the code both take that from `only_awaits_receipts`. In a copy, I made a leaver refuse as soon as it had handed over with a receipt due. `submit_tagged`'s claims were still proved, and `stet test` still passed. The committed code does take such a request, but no test checks that.
 - "A tagged request for a key that it owns" takes no message only if that peer submitted it.
 - README.md didn't say that the proofs leave out calls that panic. I found no call that does.
+
+## 2027-01-08, at 552eb1b (second review)
+**No bug found.**
+
+### What I tried
+I looked where the review above didn't, from separate programs that added the package.
+- 120,000 random runs of a key-value store on up to 40 peers, with 227 million messages and 1.7 million leaves. Each run made some links, kinds of message or handovers up to 300 times slower than the rest. Every write found its key's latest value, every `acquired` matched a `released`, and `shortcuts` never repeated a peer or named a departed one. A last refresh found just the right peers.
+- In those runs, requests and refreshes kept coming after the last join or leave was asked for, and each still got its answer. The same check failed on a copy whose leavers always take tagged requests, which bears out NOTES.md's reason for refusing them.
+- 20,000 runs without tags, on both this code and the code from before receipts (33ba13b). A hash of their events and 32 million messages, in both written forms, was the same.
+- Requests and cargo that look like the ring's own messages, empty records, tuples, Maps, infinity, −0.0 and trees as deep as the formats allow. All read back from bytes and JSON.
+- Releasing the demo as a user's own program, and `stet prove deps` there. Both pass.
+
+### For the owner to decide
+These are more limits that README.md or NOTES.md names, numbered on from the list above. I saw each one. Unless it says otherwise, the ring is TICKET.md's ring of eight.
+
+11. **Joins can put off another join, with no leave involved.** Peer 0 is alone, and 1,000,000 and then 1 knock at it. 999,999, 999,998, … each knock at the newcomer before, just ahead of 1's forwarded join. 1 waited through 1,000 joins, and got in when they stopped. When messages kept their order, it got in second. NOTES.md says that such a newcomer "waits there afresh", but its rule 5 and README.md only ask joins to pause for a leave.
+12. **One lost request silently stops later joins and leaves.** 30's request for key 35 is lost. The next one is served, and 35 joins. After that, 15, 33 and 38 can't join, and 20, 30 and 40 can't leave. No call fails.
+13. **A peer can't restart.** If 0 restarts by `Peer.start`, as it first did, both it and 40 serve key 35, and neither of those requests gives an error. If 40 restarts by `Peer.join` with its old identifier and address, its join is routed to itself and fails with `unexpected_message`. It gets no answer, and a request for its keys is lost.
+14. **One dead peer holds up distant ones, through its shortcuts.** 0 stops, and 40 leaves. 40 hands over but is never cleared, and 45 can't join.
+15. **A newcomer with a wrong address loses an arc.** 35 knocks, but gives 60's address as its own. It isn't refused. 40 sends the data for (30, 35] to 60, which rejects it, and key 33 has no owner.
+16. **Anyone who can send a peer a message can take keys.** One made-up `knock` has 40 send the data for (30, 39] to a stranger. One made-up `relink` has 30 send its requests there. README.md says that peers trust each other, but not that the transport has to keep strangers out.
+17. **A newcomer whose contact has exited gets no answer.** 40 leaves and exits, and 45 knocks at it. README.md forbids dropping 45 on a timeout, so its user has to find out some other way that the knock was never read.
+18. **A peer from before shortcuts (64f3eb2) can't decode a refresh's lookup.** If 0's lookup is then discarded, its refresh never ends, `refresh` silently does nothing, and 0 is never cleared when it leaves.
+
+These two only cost messages.
+
+19. **README.md's advice on when to refresh assumes random identifiers.** I grew a ring to 8,191 peers. Each refreshed as it joined, and all did at each doubling. A request then averaged 6 messages with random identifiers, and 835 with rising ones.
+20. **A ring's first refresh is quadratic if peers take turns in ring order,** as they might after an upgrade. 16,000 peers took 96 million messages going clockwise, and 30 million going the other way. In a random order they took 3.7 million, and all at once 1.7 million.
