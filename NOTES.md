@@ -14,6 +14,7 @@
 8. A newcomer with a departed peer's address or identifier inherits no shortcuts, in either direction.
 9. Each tagged request that's accepted gets exactly one receipt, at the peer that submitted it, after it has been served and before that peer is cleared. A request without a tag gets none.
 10. A ring in which nobody tags a request gives the same messages and events as it did before there were receipts.
+11. A peer's memory at rest, once its events have been read, depends on what it holds now, and not on the largest burst that it has seen.
 
 ## Other rules
 - Each message must arrive exactly once, in any order.

@@ -62,6 +62,10 @@ Problem is Shown {
   }
 }
 
+// The number of events that a peer keeps room for after a burst. Most calls give fewer than this,
+// and so don't have to allocate.
+const resting_event_room = 8
+
 // One peer's state. A Request is what its user sends to a key's owner, and a Cargo is the data that
 // moves with an arc.
 pub type Peer<Request: Owned, Cargo: Owned> {
@@ -328,6 +332,8 @@ pub fn Peer.next_event(edit self) -> Event<Request, Cargo>? {
     if @events.size > 0 { view.reads_the_oldest_first(@events.items(), key) }
   }
 
+  // However long the queue was, it passes this size as it drains.
+  if @events.size == resting_event_room { @events.shrink_to_fit() }
   @events.pop_front()
 }
 

@@ -3,7 +3,14 @@
 
 type Count = Int where it >= 1
 
-internal type Tally { counts: Map<Text, Count> }
+// Room for this many addresses isn't worth freeing.
+const least_room = 4
+
+internal type Tally {
+  counts: Map<Text, Count>,
+  // The most addresses that the Map has had to find room for, since it last gave any back.
+  room: Size = least_room,
+}
 
 internal fn Tally.new() -> Tally {
   claim result.total() == 0 and every address: Text { result.count(address) == 0 }
@@ -46,6 +53,7 @@ internal fn Tally.add(edit self, address: Str) {
   }
 
   @counts[address] = (@counts.get(address) else 0) + 1
+  @room = max(@room, @counts.size)
 }
 
 // Removes the address once.
@@ -58,6 +66,13 @@ internal fn Tally.remove(edit self, address: Str) {
 
   count = @counts[address]
   if count == 1 { @counts.swap_remove(address) } else { @counts[address] = count - 1 }
+
+  // Shrinking visits every address, so it waits until a quarter of them have gone.
+  needed = max(@counts.size, least_room)
+  if needed * 4 <= @room * 3 {
+    @counts.shrink_to_fit()
+    @room = needed
+  }
 }
 
 // Removes any one address once, and returns it.
