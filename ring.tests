@@ -497,6 +497,51 @@ test "a leave doesn't go ahead of a newcomer that was already waiting" {
   expect taker.turns.into_list() == [:admit(node(10)), :let_predecessor_leave]
 }
 
+test "newcomers are admitted, and sent on, oldest first" {
+  var peers: List<TestPeer> = [TestPeer.start(Node { id: 0, address: "0" })]
+  var wire = Deque<(Int, TestMessage)>()
+  for id in [Key(30), 70, 60, 90, 40, 80, 50, 70] {
+    var newcomer = TestPeer.join(Node { id, address: "{peers.size}" }, "peer-0")
+    wire.push_back((0, sent(edit newcomer, 0)))
+    peers.push(newcomer)
+  }
+
+  var deeds = Map<Key, List<Text>>()
+  while wire.pop_front() is some((at, arrival)) {
+    edit peer = peers[at]
+    peer.receive(arrival)
+    while peer.next_event() is some(event) {
+      if event is :send(to, message) {
+        wire.push_back((to.to_int() else panic("no peer"), message))
+      }
+
+      if event is :released(_, _) { peer.hand_over("data") }
+      deed = match event {
+        :released(_, taker) => "admits {taker.id} at {taker.address}"
+        :send(to, Message { body: :straggler(:join(other)), .. }) => "sends {other.id} to {to}"
+        :send(to, Message { body: :refuse(:duplicate_id), .. }) => "refuses {to}"
+        else => continue
+      }
+
+      deeds.get_or_insert(peer.me.id, []).push(deed)
+    }
+  }
+
+  // The first 70's address is 2, the second's is 8, and 90's is 4.
+  expect deeds == Map.of_pairs([
+    (
+      0,
+      [
+        "admits 30 at 1", "admits 70 at 2", "sends 60 to 2", "sends 40 to 2", "sends 50 to 2",
+        "sends 70 to 2", "admits 90 at 4", "sends 80 to 4",
+      ],
+    ),
+    (70, ["refuses 8", "admits 60 at 3", "sends 40 to 3", "sends 50 to 3"]),
+    (60, ["admits 40 at 5", "admits 50 at 7"]),
+    (90, ["admits 80 at 6"]),
+  ])
+}
+
 test "a problem says what went wrong" {
   expect "{Problem.not_in_ring}" == "the peer isn't in a ring"
   expect "{Problem.nothing_released}" == "the peer has no released arc to hand over"

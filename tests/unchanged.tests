@@ -1,4 +1,4 @@
-// A ring that doesn't use shortcuts or receipts says just what it did before it could.
+// A ring says just what it did in earlier versions, so long as it uses nothing that they lacked.
 
 import codec
 import json
@@ -78,4 +78,38 @@ test "a long run with refreshes and no tags gives the messages and events that i
   expect ["cleared", "deliver", "refreshed", "shortcut"].all(word => text.count(word) > 50)
   expect codec.hex(sha256.sha256(text))
     == "33c145636e068f7f406f5de4dcc437df25be0a1c3897229ecdd59557959a24f3"
+}
+
+// Newcomers come in crowds, so that long lines form, with leaves among them.
+fn crowded_run() -> Text {
+  var rng = random.new(1)
+  var run = Transcript { peers: [Peer.start(Node { id: 1 << 63, address: "0" })] }
+  for _ in 0..60_000 {
+    var at = rng.below(run.peers.size)
+    if run.peers[at].is_in_ring() and run.wire.is_empty() {
+      for _ in 0..100 {
+        newcomer = Node { id: Key(rng.below(256)) << 56, address: "{run.peers.size}" }
+        run.peers.push(Peer.join(newcomer, "{at}"))
+        run.record_events(run.peers.size - 1)
+      }
+    } else if not run.wire.is_empty() {
+      (to, message) = run.wire.swap_remove(rng.below(run.wire.size))
+      at = to
+      run.peers[at].receive(message)
+      if run.peers[at].is_in_ring() and rng.below(4) == 0 { run.peers[at].leave() }
+    }
+
+    run.record_events(at)
+  }
+
+  run.text
+}
+
+test "a long run with crowds of newcomers gives the messages and events that it always has" {
+  text = crowded_run()
+
+  // The digest was taken from the last version whose turns waited in a plain queue.
+  expect ["joined", "cleared", "duplicate_id", "straggler"].all(word => text.count(word) > 200)
+  expect codec.hex(sha256.sha256(text))
+    == "cb7fccb9188f5fd1e7e8e821581a7d5ce30270b4082d9432380e7d831bac3830"
 }
