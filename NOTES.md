@@ -15,6 +15,7 @@
 9. Each tagged request that's accepted gets exactly one receipt, at the peer that submitted it, after it has been served and before that peer is cleared. A request without a tag gets none.
 10. A ring in which nobody tags a request gives the same messages and events as it did before there were receipts.
 11. A peer's memory at rest, once its events have been read, depends on what it holds now, and not on the largest burst that it has seen.
+12. The time for a burst of joins grows about as its messages do, whatever the order of the identifiers. Newcomers that wait at one peer are admitted, and sent on, oldest first.
 
 ## Other rules
 - Each message must arrive exactly once, in any order.
@@ -23,7 +24,7 @@
 - `submit`, `submit_tagged`, `leave` and `refresh` fail with `not_in_ring` before a peer has joined, and after it's cleared or refused. A leaver takes requests until it's cleared, and tagged ones until it's only waiting for receipts.
 - A leave can't be called off. After `leave_refused`, the peer is an ordinary member, and may refresh or ask again.
 - A lone peer's leave isn't refused while a newcomer is waiting at it. It admits the newcomer, and then leaves.
-- Newcomers that wait at one peer are admitted oldest first. One whose identifier falls in an earlier newcomer's arc is sent on, and waits there afresh.
+- A waiting newcomer whose identifier falls in an earlier newcomer's arc is sent on, and waits there afresh.
 - A leaver's identifier is taken until it releases its arc. After that, a newcomer with the same one waits, and gets in once the leaver is cleared.
 - Requests may be delivered in another order than they were submitted in.
 - `receive` fails with `unexpected_message` if a message doesn't fit the peer's state.

@@ -6,7 +6,7 @@
 pub module
 
 part parts/messages, parts/routing, parts/turns, parts/handover, parts/shortcuts, parts/refresh
-part parts/receipts
+part parts/line, parts/receipts
 part parts/tokens, parts/tidy, parts/story, parts/tickets, parts/lemmas
 
 import bytes { Bytes }
@@ -77,7 +77,7 @@ pub type Peer<Request: Owned, Cargo: Owned> {
   old_route: OldRoute = OldRoute {},
   // The number of stragglers that were sent after the arc that's being given away.
   forwarded: Int = 0,
-  turns: Deque<Turn> = Deque(),
+  turns: Line,
   departure: Departure = :staying,
   // The errands that got here ahead of their arc.
   waiting: List<Errand<Request>> = [],
@@ -88,6 +88,7 @@ pub type Peer<Request: Owned, Cargo: Owned> {
   receipts_due: Size = 0,
   events: Deque<Event<Request, Cargo>> = Deque(),
 }
+  claim @turns.owner == @me.id
   claim every pub method {
     if (old self).is_tidy() { @is_tidy() }
   }
@@ -114,7 +115,13 @@ pub fn Peer.start(take me: Node) -> Peer<Request, Cargo> {
 
   claim every key: Key { result.tells(View { standing: :member, has_key: true }, key) }
 
-  Peer { me, phase: :idle, incoming: Link { node: me }, outgoing: Link { node: me } }
+  Peer {
+    me,
+    phase: :idle,
+    incoming: Link { node: me },
+    outgoing: Link { node: me },
+    turns: Line { owner: me.id },
+  }
 }
 
 // Makes a peer that asks to join the ring of the peer at the address `contact`. The answer is the

@@ -12,6 +12,12 @@ fn events_of(edit peer: TestPeer) -> List<TestEvent> {
   events
 }
 
+fn Line.into_list(take self) -> List<Turn> {
+  var turns = List<Turn>()
+  while @pop_front() is some(turn) { turns.push(turn) }
+  turns
+}
+
 // Returns the peer's next event, which has to be a message for this other peer.
 fn sent(edit peer: TestPeer, to: Key) -> TestMessage {
   some(:send(address, message)) = peer.next_event() else panic("the next event isn't a send")
@@ -94,7 +100,7 @@ test "a contact lets a newcomer wait while it's leaving, or its predecessor is" 
   _ = events_of(edit contact)
   var newcomer = TestPeer.join(node(contact.me.id - 1), contact.me.address)
   pass(edit newcomer, edit contact)
-  expect contact.next_event() is none and contact.turns.last() == :admit(newcomer.me)
+  expect contact.next_event() is none and contact.turns.into_list().last() == :admit(newcomer.me)
 }
 
 test "a newcomer that names itself as its contact is refused" {
@@ -540,6 +546,30 @@ test "newcomers are admitted, and sent on, oldest first" {
     (60, ["admits 40 at 5", "admits 50 at 7"]),
     (90, ["admits 80 at 6"]),
   ])
+}
+
+type LineStep = knock(u16) | start_turn | resume_leave | release(u8)
+
+fn Stretch.depth(self) -> Int {
+  if self is :fork(fork) { 1 + max(fork.front.depth(), fork.back.depth()) } else { 0 }
+}
+
+// A deep tree would be slow, and could overflow the stack.
+test "a line stays shallow, however often some steps are repeated" (steps: [LineStep; 6]) {
+  var line = Line { owner: 0 }, has_leave = false
+  for id in 1..1000 { line.push_back(:admit(node(Key(id)))) }
+  for _ in 0..200 {
+    for step in steps {
+      match step {
+        :knock(id) => line.push_back(:admit(node(id)))
+        :start_turn => if line.pop_front() == :leave { has_leave = false }
+        :resume_leave => if not replace(edit has_leave, true) { line.push_front(:leave) }
+        :release(id) => _ = line.remove_through(Key(id) + 1)
+      }
+    }
+  }
+
+  expect line.all.depth() <= 20
 }
 
 test "a problem says what went wrong" {

@@ -44,8 +44,10 @@ fn Peer.has_released_all(self) -> Bool { @transfer()?.through == @me.id }
 
 // Gives up the start of this peer's arc to a newcomer, or all of it to the successor.
 fn Peer.release(edit self, through: Key, take taker: Node) {
+  spec is_fit = (old self).owns(through) and (through == old @me.id or through == (old taker).id)
+
   // The keys that follow the arc to its taker are just those that this peer stops owning.
-  claim if (old self).owns(through) and (through == @me.id or through == (old taker).id) {
+  claim if is_fit {
     every key: Key {
       if (old self).owns(key) and not @owns(key) {
         @taker_of(key) == old taker
@@ -55,8 +57,12 @@ fn Peer.release(edit self, through: Key, take taker: Node) {
     }
   }
 
-  claim if (old self).owns(through) and (through == @me.id or through == (old taker).id) {
-    @carries_on_from(old self)
+  claim if is_fit { @carries_on_from(old self) }
+  claim if is_fit and (old self).phase is :idle { @has_same_tokens(old self) }
+
+  // The newcomers that stay in line are just those that still belong here, in their order.
+  claim if is_fit and (old self).is_valid() {
+    @is_valid() and @admissions() == (old self).admissions().filter(turn => @would_admit(turn))
   }
 
   claim if (old self).phase is :idle and (old self).has_sound_links() {
@@ -70,7 +76,21 @@ fn Peer.release(edit self, through: Key, take taker: Node) {
   transfer = Transfer { taker, predecessor, through }
   @events.push_back(:released(transfer.arc(), taker))
   @phase = :packing(transfer)
-  @redirect_turns()
+  prove if is_fit {
+    every key: Key {
+      if (old self).owns(key) {
+        @owns(key) == (rank_of(key, @me.id) > rank_of(through, @me.id))
+      }
+    }
+  }
+
+  prove if is_fit and (old self).is_valid() {
+    every turn in @admissions() {
+      @would_admit(turn) == (turn.rank(@me.id) > rank_of(through, @me.id))
+    }
+  }
+
+  @redirect_turns(through)
 }
 
 // Makes the incoming link part of the old route, and returns the peer that it came from.

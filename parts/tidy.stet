@@ -14,7 +14,7 @@ internal spec fn Peer.has_cleared_event(self) -> Bool {
 internal spec fn Peer.holds_nothing(self) -> Bool {
   @arc() is none
     and @transfer() is none
-    and @turns.is_empty()
+    and @turns.items().is_empty()
     and @waiting.is_empty()
     and @is_done_with_shortcuts()
     and @receipts_due == 0
@@ -45,7 +45,7 @@ internal spec fn Peer.is_tidy(self) -> Bool {
   needs_turn = has_arc and @departure is :queued | :granted
   @is_valid()
     and @turns_to_leave() == (if needs_turn { 1 } else { 0 })
-    and (has_arc or @turns.is_empty())
+    and (has_arc or @turns.items().is_empty())
     and (not @has_released_all() or @departure is :granted)
     and (@phase is not :knocking or @departure is :staying)
     and (@waiting.is_empty() or @awaits_arc() or (@phase is :gone and not @is_cleared()))

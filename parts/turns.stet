@@ -122,7 +122,25 @@ fn Peer.advance(edit self) {
     invariant if (old self).is_valid() { @carries_on_from(old self) }
 
     // A leave only goes back in line behind a newcomer, which is then closer to the front.
-    decreases (if @phase is :idle { @turns.size + 1 } else { 0 }, @turns_before_newcomer())
+    decreases (if @phase is :idle { @turns.items().size + 1 } else { 0 }, @turns_before_newcomer())
+
+    prove if (old self).is_sound() {
+      every ticket: Ticket {
+        @balance(ticket) + turn.holds(ticket) + @label_of_finish(old self).balance(ticket)
+          == (old self).balance(ticket)
+      }
+    }
+
+    prove if (old self).is_sound() and turn is :leave { @departure is :queued | :granted }
+    prove if (old self).is_valid() and turn is :admit(_) {
+      @would_admit(turn) and (old self).admissions() == [turn] + @admissions()
+    }
+
+    prove if (old self).is_valid() and turn is not :admit(_) {
+      (old self).admissions() == @admissions()
+    }
+
+    prove if (old self).is_valid() { @is_valid() and @carries_on_from(old self) }
 
     match take turn {
       :admit(newcomer) => @release(newcomer.id, newcomer)
@@ -133,6 +151,12 @@ fn Peer.advance(edit self) {
       :leave => @try_to_leave()
     }
   }
+
+  prove if (old self).is_valid() and @phase is not :packing(_) { @keeps_order_of(old self) } by {
+    filter_all(@admissions(), turn => @would_admit(turn))
+  }
+
+  prove if (old self).is_valid() and @phase is :packing(_) { @keeps_order_of(old self) }
 }
 
 spec fn Peer.turns_before_newcomer(self) -> Int {
@@ -151,6 +175,16 @@ fn Peer.try_to_leave(edit self) {
         == is_last
   }
 
+  claim if was.phase is :idle and was.is_valid() {
+    @is_valid()
+      and @has_same_tokens(was)
+      and if @phase is :packing(_) {
+        @has_released_all()
+      } else {
+        @admissions() == was.admissions()
+      }
+  }
+
   claim if was.phase is :idle { @carries_on_from(was) }
   claim if was.phase is :idle and was.has_sound_links() and was.departure is :queued | :granted {
     @has_sound_links() and @balances_with(was)
@@ -162,7 +196,7 @@ fn Peer.try_to_leave(edit self) {
     if @me.id < @outgoing.node.id { @phase = :reserved_for_self }
     @departure = :asking
     @send_clockwise(:reserve)
-  } else if @turns.any(turn => turn is :admit(_)) {
+  } else if @turns.has_newcomer() {
     // The peer is alone, but a newcomer is waiting that can take its keys.
     @turns.push_back(:leave)
   } else {
@@ -179,30 +213,69 @@ fn Peer.resume_leave(edit self, departure: Departure) {
   @turns.push_front(:leave)
 }
 
-// The waiting turns were about an arc that this peer has just released some of.
-fn Peer.redirect_turns(edit self) {
-  claim @is_valid() and @has_same_tokens(old self)
-  claim @admissions() == (old self).admissions().filter(turn => (old self).would_admit(turn))
-  claim @has_same_place(old self) and @has_cleared_event() == (old self).has_cleared_event()
-  claim @turns_to_leave() == (old self).turns_to_leave()
-  claim @gains_no_shortcut_as_leaver(old self)
-  claim if @is_in_ring() { @balances_with(old self) and @carries_on_from(old self) }
-  claim if @arc() is none { @turns.size == @turns_to_leave() }
+// Deals with the waiting turns that were about the arc that this peer has just released.
+fn Peer.redirect_turns(edit self, through: Key) {
+  spec was = old self
+  spec limit = rank_of(through, was.me.id)
+  spec was_released = every turn in was.admissions() {
+    was.would_admit(turn) == (turn.rank(was.me.id) > limit)
+  }
 
-  for at, turn in take replace(edit @turns, Deque()).into_list() {
-    spec done = (old @turns).items()[..at].filter(each => each is :admit(_))
+  claim if was_released {
+    @is_valid() and @admissions() == was.admissions().filter(turn => was.would_admit(turn))
+  }
 
-    invariant @has_same_place(old self) and @has_cleared_event() == (old self).has_cleared_event()
-    invariant @turns_to_leave() == (old @turns).items()[..at].count(each => each is :leave)
+  claim @has_same_tokens(was)
+  claim @has_same_place(was) and @has_cleared_event() == was.has_cleared_event()
+  claim @turns_to_leave() == was.turns_to_leave()
+  claim @gains_no_shortcut_as_leaver(was)
+  claim if @is_in_ring() { @balances_with(was) and @carries_on_from(was) }
+  claim if through == @me.id and @arc() is none { @turns.items().size == @turns_to_leave() }
+
+  removed = @turns.remove_through(through)
+  spec gone = removed
+  spec kept = @turns.items()
+  prove is_permutation(gone + kept, was.turns.items())
+  prove every ticket: Ticket {
+    gone.sum(turn => turn.holds(ticket)) + kept.sum(turn => turn.holds(ticket))
+      == was.turns.items().sum(turn => turn.holds(ticket))
+  }
+
+  prove gone.count(turn => turn is :leave) + kept.count(turn => turn is :leave)
+    == was.turns_to_leave()
+  prove if was_released {
+    every turn in gone { not was.would_admit(turn) }
+  }
+
+  prove if was_released { @is_valid() }
+  prove if was_released {
+    @admissions() == was.admissions().filter(turn => was.would_admit(turn))
+  } by {
+    filters_commute(
+      was.turns.items(),
+      turn => turn.rank(was.me.id) > limit,
+      turn => turn is :admit(_),
+    )
+    filter_same(
+      was.admissions(),
+      turn => turn.rank(was.me.id) > limit,
+      turn => was.would_admit(turn),
+    )
+  }
+
+  for at, turn in take removed {
+    invariant @has_same_place(was) and @has_cleared_event() == was.has_cleared_event()
+    invariant @turns_to_leave() + gone[at..].count(each => each is :leave) == was.turns_to_leave()
     invariant if @is_in_ring() {
       every ticket: Ticket {
-        @balance(ticket) + (old @turns).items()[at..].sum(each => each.holds(ticket))
-          == (old self).balance(ticket)
+        @balance(ticket) + gone[at..].sum(each => each.holds(ticket)) == was.balance(ticket)
       }
     }
 
-    invariant if @arc() is none { @turns.size == @turns_to_leave() }
-    invariant @admissions() == done.filter(each => (old self).would_admit(each))
+    invariant if through == @me.id and @arc() is none { @turns.items().size == @turns_to_leave() }
+    invariant if was_released {
+      @is_valid() and @admissions() == kept.filter(each => each is :admit(_))
+    }
 
     match take turn {
       :admit(newcomer) => @dispatch(:join(newcomer))
@@ -210,4 +283,10 @@ fn Peer.redirect_turns(edit self) {
       :leave => @turns.push_back(:leave)
     }
   }
+}
+
+proof fn filters_commute<T: Exact>(items: [T], f: fn(T) -> Bool, g: fn(T) -> Bool) {
+  claim identical(items.filter(f).filter(g), items.filter(g).filter(f))
+
+  if items.size > 0 { filters_commute(items[..items.size - 1], f, g) }
 }
