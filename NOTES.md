@@ -1,7 +1,7 @@
 # Notes
 
 ## Open questions about the spec
-- May a leaver refuse a tagged request? The ticket for receipts only names a peer that isn't in the ring. But a leaver has to wait for its receipts (rules 3 and 9), so if it always took more, its user could put off its leave for ever (rule 5). For now it refuses, with `leaving`, only while receipts are all that it's still waiting for. Without them it would have been cleared by then.
+None.
 
 ## Rules that must always hold
 1. Every key has exactly one owner, or is in exactly one handover.
@@ -16,12 +16,13 @@
 10. A ring in which nobody tags a request gives the same messages and events as it did before there were receipts.
 11. A peer's memory at rest, once its events have been read, depends on what it holds now, and not on the largest burst that it has seen.
 12. The time for a burst of joins grows about as its messages do, whatever the order of the identifiers. Newcomers that wait at one peer are admitted, and sent on, oldest first.
+13. A member refuses a tagged request, with `leaving`, just when it's a leaver that's waiting for receipts and nothing else.
 
 ## Other rules
 - Each message must arrive exactly once, in any order.
 - A join can't be called off.
 - The last peer's leave is refused.
-- `submit`, `submit_tagged`, `leave` and `refresh` fail with `not_in_ring` before a peer has joined, and after it's cleared or refused. A leaver takes requests until it's cleared, and tagged ones until it's only waiting for receipts.
+- `submit`, `submit_tagged`, `leave` and `refresh` fail with `not_in_ring` before a peer has joined, and after it's cleared or refused. A leaver takes requests without tags until it's cleared.
 - A leave can't be called off. After `leave_refused`, the peer is an ordinary member, and may refresh or ask again.
 - A lone peer's leave isn't refused while a newcomer is waiting at it. It admits the newcomer, and then leaves.
 - A waiting newcomer whose identifier falls in an earlier newcomer's arc is sent on, and waits there afresh.

@@ -124,7 +124,7 @@ For one peer's events and requests:
 - `next_hop` says `here` for just the keys that it owns. It says `handover`, and names the taker, for just the keys that it gave up in the handover that's under way. For any other key it names `successor()`, or a shortcut that doesn't pass the key, and none of those peers gets nearer without passing it. `submit` and `submit_tagged` send a request where `next_hop` says.
 - When it serves a tagged request, its next event gives that request's receipt, or sends it to the submitter. It only ever sends a receipt just after it has delivered a request for that key. A receipt that arrives in a message names that message's sender.
 - If it submits a tagged request for a key that it owns, it gets the `deliver` and then the receipt at once, with no message.
-- It refuses a tagged request if it isn't in the ring. A member always takes one, unless it's a leaver that has already handed its arc over. Just when such a leaver starts to refuse isn't proved.
+- It refuses a tagged request if it isn't in the ring. A member refuses one, with `leaving`, just when it's a leaver that's waiting for receipts and nothing else: its data is sent, its stragglers have come, and its shortcuts and refresh have ended. Its last receipt then clears it.
 
 For one peer's joins and leaves:
 - `hand_over` succeeds just when a released arc is waiting for its data, and sends that data to the taker.
@@ -152,6 +152,6 @@ Those are tested in every possible order of events for some scenarios of up to f
 
 Other tests check that a refresh of a ring at rest finds just the right peers, and that one skips a leaver, leaves nothing behind in memory, and keeps old shortcuts until they're replaced. They also check the costs among 1,000 peers, that endless refreshes and requests don't put off a leave, and that a ring in which nobody refreshes says what it did before there were shortcuts.
 
-For receipts, tests check that writes which wait for them keep their order through a join and a leave, that they leave nothing behind in memory, that endless tagged requests don't put off a leave, and that a ring in which nobody tags a request says what it did before there were receipts. They also check that a leaver refuses a tagged request once it's only waiting for receipts, and never when none is due. No test checks that it takes one after handing over, while it's waiting for both a receipt and something else.
+For receipts, tests check that writes which wait for them keep their order through a join and a leave, that they leave nothing behind in memory, that endless tagged requests don't put off a leave, and that a ring in which nobody tags a request says what it did before there were receipts. They also check that a leaver with a receipt due takes tagged requests until a straggler, the end of a shortcut or its own refresh has come, and then refuses them.
 
 The counts of messages and receipts are checked for overflow at run time.

@@ -191,7 +191,8 @@ pub fn Peer.submit(edit self, key: Key, take request: Request) fails Problem {
 // this fails with `leaving`, or else more tagged requests could put its leave off for ever.
 pub fn Peer.submit_tagged(edit self, key: Key, take request: Request, tag: Tag) fails Problem {
   claim terminates
-  claim fails == (not (old self).is_in_ring() or (old self).only_awaits_receipts())
+  claim fails == (not (old self).is_in_ring() or (old self).is_kept_by_receipts_alone())
+  claim if (old self).is_kept_by_receipts_alone() { fails :leaving }
   claim if (old self).arc() is not none or (old self).phase is :packing(_) { succeeds }
   claim if fails { identical(self, old self) }
   claim if (old self).is_valid() { @is_valid() }
@@ -281,6 +282,11 @@ pub fn Peer.receive(edit self, take message: Message<Request, Cargo>) fails Prob
     every token: Token<Request> {
       @count(token) == (old self).count(token) + (old message).count(token)
     }
+  }
+
+  // A receipt clears a peer just if it's the last one, and that peer was refusing tagged requests.
+  claim if succeeds and (old message).body is :receipt(_, _) {
+    @is_in_ring() != ((old self).is_kept_by_receipts_alone() and old @receipts_due == 1)
   }
 
   claim every label: Label {

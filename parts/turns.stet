@@ -94,6 +94,7 @@ fn Peer.consider_leaver(edit self) {
 
 // Ends the change that's under way if it's done, and then starts the next one if it can.
 fn Peer.advance(edit self) {
+  spec ends_leave = (old self).has_released_all() and (old self).can_finish_handover()
   claim terminates
   claim if (old self).is_sound() { @is_sound() and @balances_with(old self) }
   claim if (old self).is_tidy() { @is_tidy() }
@@ -101,6 +102,8 @@ fn Peer.advance(edit self) {
   claim if (old self).is_valid() { @is_valid() and @has_same_tokens(old self) }
   claim if (old self).is_valid() { @keeps_order_of(old self) and @admits_oldest_of(old self) }
   claim if (old self).is_valid() { @carries_on_from(old self) }
+  claim @is_running() == ((old self).is_running() and not ends_leave)
+  claim @is_in_ring() == ((old self).is_in_ring() and not ends_leave)
 
   if @can_finish_handover() { @finish_handover() }
   prove if (old self).is_valid() {
@@ -120,6 +123,8 @@ fn Peer.advance(edit self) {
     }
 
     invariant if (old self).is_valid() { @carries_on_from(old self) }
+    invariant @is_running() == ((old self).is_running() and not ends_leave)
+    invariant @is_in_ring() == ((old self).is_in_ring() and not ends_leave)
 
     // A leave only goes back in line behind a newcomer, which is then closer to the front.
     decreases (if @phase is :idle { @turns.items().size + 1 } else { 0 }, @turns_before_newcomer())

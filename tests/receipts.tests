@@ -1,9 +1,10 @@
 // Worked examples of receipts. The network checks that each comes just after its request's
 // delivery.
 
+import json
 import random
 import ring { Key, Tag }
-import ./network { Network, Record }
+import ./network { Envelope, Network, Record }
 import ./scenes {
   act, carry_the_rest, eight, hold_back, refreshed, settle_at_random, submit, watched,
 }
@@ -105,6 +106,66 @@ test "a leaver waits for its receipts, and takes tags until it's waiting for not
   network.settle()
   expect receipts_of(network, 40) == [(2, 38, 40), (3, 38, 50), (1, 65, 70)]
   expect network.hosts[4].status is :cleared
+}
+
+// Peer 40 submits a request with tag 1. Returns its receipt, which is held back.
+fn hold_back_a_receipt(edit network: Network) -> Envelope {
+  submit(edit network, 40, 65, tag: 1)
+  for _ in ["to 60", "to 70"] { _ = network.make(:carry(0)) }
+  hold_back(edit network)
+}
+
+// Peer 40 has asked to leave, and has to wait for both of these messages.
+fn expect_tags_taken_until(edit network: Network, other: Envelope, receipt: Envelope) {
+  carry_the_rest(edit network)
+  expect network.hosts[5].peer.owns(40)
+  submit(edit network, 40, 65, tag: 2)
+  expect network.hosts[4].unconfirmed.size == 2
+
+  network.wire.push(other)
+  carry_the_rest(edit network)
+  expect network.hosts[4].peer.submit_tagged(65, 0, tag: 3) fails :leaving
+
+  network.wire.push(receipt)
+  _ = network.make(:carry(0))
+  expect network.hosts[4].status is :cleared
+  network.settle()
+  expect receipts_of(network, 40) == [(2, 65, 70), (1, 65, 70)]
+}
+
+// 30's request comes over its link, and 0's over a shortcut.
+test "a leaver that's due a receipt takes tags while it waits for a straggler too" {
+  var network = refreshed(eight)
+  receipt = hold_back_a_receipt(edit network)
+  (sender, key) = each((30, 35), (0, 40))
+  submit(edit network, Key(sender), Key(key))
+  straggler = hold_back(edit network)
+  act(edit network, 40, :leave)
+  expect_tags_taken_until(edit network, straggler, receipt)
+}
+
+// 0 has a shortcut to 40, and 40 has one to 60.
+test "a leaver that's due a receipt takes tags while it waits for a shortcut to end too" {
+  var network = refreshed(eight)
+  receipt = hold_back_a_receipt(edit network)
+  other_end: Key = each(0, 60)
+  act(edit network, 40, :leave)
+
+  // 0 also has to end 40's shortcut to it, and does that first.
+  for _ in 0..network.wire.size { _ = network.make(:carry(0)) }
+  at = network.wire.find_last_where(it => it.message.from.id == other_end) else panic("no answer")
+  answer = network.wire.remove(at)
+  expect json.encode(answer.message).contains(if other_end == 0 { "drop" } else { "withdraw" })
+  expect_tags_taken_until(edit network, answer, receipt)
+}
+
+test "a leaver that's due a receipt takes tags while it waits for its own refresh too" {
+  var network = refreshed(eight)
+  receipt = hold_back_a_receipt(edit network)
+  act(edit network, 40, :refresh)
+  lookup = hold_back(edit network)
+  act(edit network, 40, :leave)
+  expect_tags_taken_until(edit network, lookup, receipt)
 }
 
 test "a receipt may arrive after the peer that sent it has been cleared" {

@@ -5,7 +5,7 @@ import ring { Key, Node, Tag }
 import ./network { Action, Envelope, Network, position }
 
 pub const eight: List<Key> = [0, 10, 20, 30, 40, 50, 60, 70]
-pub const watched: List<Key> = [3, 4, 5, 25, 33, 34, 38, 40, 65, 71]
+pub const watched: List<Key> = [3, 4, 5, 25, 33, 34, 35, 38, 40, 65, 71]
 
 pub fn refreshed(ids: [Key]) -> Network {
   var network = Network.new(ids, watched)
