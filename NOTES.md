@@ -8,7 +8,7 @@ None.
 2. Every request that was accepted is delivered once, to the peer that owns its key, however out of date the shortcuts are. During a handover it waits, and is delivered after the arc's data has arrived.
 3. Once a peer is cleared to exit, it holds no arc, request, turn or shortcut, no shortcut leads to it, nothing is on its way to it, and the ring never sends it anything again. The one exception is a newcomer's first message, which its user aims.
 4. No two members have the same identifier. A newcomer is refused as a duplicate only if a member has its identifier, and for its contact only if that isn't a member.
-5. Every join and every leave gets an answer, even if all the peers leave at once. A leave, and whatever waits behind it, need only finish once joins pause. Neither endless refreshes nor endless requests put it off for ever.
+5. Every join and every leave gets an answer, even if all the peers leave at once. Anything that's routed around the ring (a join, a request or a refresh) may be put off for as long as newcomers keep landing just ahead of it, and has to finish once joins pause. The same goes for a leave, and whatever waits behind it. Neither endless refreshes nor endless requests put a leave off for ever.
 6. When no message is on its way, each peer's neighbors are the next identifiers on either side, and it owns the keys after its predecessor's identifier, up to its own.
 7. Each refresh that starts ends with exactly one `refreshed` event, before its peer is cleared.
 8. A newcomer with a departed peer's address or identifier inherits no shortcuts, in either direction.

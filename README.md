@@ -95,7 +95,7 @@ A peer from before this package had shortcuts can't read their messages, so upgr
 - **Send requests through `submit`.** The ring can't wait for traffic that you send yourself by `next_hop` before it clears a peer.
 - **Choose a contact that's still running.** You aim a newcomer's first message, so it's the only one that can be on its way to a peer that has been cleared. If the contact is running but isn't in the ring, the newcomer is refused with `contact_not_in_ring`.
 - **Only drop a newcomer if its first message can never arrive,** as when the contact has exited without reading it. You can then make another. A timeout isn't enough: if the message did arrive, an arc is handed to nobody, and its giver can never leave or admit another. A join can't be called off.
-- **Let joins pause if a leave has to finish.** It can be put off for as long as newcomers keep arriving just after the leaver, and so can whatever waits behind it. Requests and refreshes don't have to pause.
+- **Let joins pause now and then.** Anything that's routed around the ring, whether a request, a refresh or another join, can be put off for as long as newcomers keep landing just ahead of it. So can a leave while they keep arriving just after the leaver, and whatever waits behind it. Each finishes once joins pause. Requests and refreshes don't have to pause.
 - **Expect the last peer to stay.** Its keys would have no owner, so its leave is refused.
 
 ## How it works
@@ -148,7 +148,7 @@ For calls and messages:
 - A newcomer's `join_refused` event gives the reason that it was sent.
 - `shortcuts` lists each peer once, nearest first.
 
-Those are tested in every possible order of events for some scenarios of up to five peers, and in long random runs. One more run has 400 peers join at once and then leave at once. Smaller tests check that a leave waits behind the newcomers that came before it, that messages which are out of place are refused, that random calls and messages cause no panic, and that each kind of message keeps its form in bytes and JSON.
+Those are tested in every possible order of events for some scenarios of up to five peers, and in long random runs. One more run has 400 peers join at once and then leave at once. Smaller tests check that a leave waits behind the newcomers that came before it, that a join or a request which 1,000 joins put off finishes when they stop, that messages which are out of place are refused, that random calls and messages cause no panic, and that each kind of message keeps its form in bytes and JSON.
 
 Other tests check that a refresh of a ring at rest finds just the right peers, and that one skips a leaver, leaves nothing behind in memory, and keeps old shortcuts until they're replaced. They also check the costs among 1,000 peers, that endless refreshes and requests don't put off a leave, and that a ring in which nobody refreshes says what it did before there were shortcuts.
 

@@ -39,14 +39,15 @@ pub fn Swarm.read_events(edit self, at: Int) {
   }
 }
 
+pub fn Swarm.carry(edit self, to: Int, take message: Message<Int, Int>) {
+  @peers[to].receive(message)
+  @carried += 1
+  @read_events(to)
+}
+
 // Carries every message, and then frees the wire so that only the peers take memory.
 pub fn Swarm.settle(edit self) {
-  while @wire.pop_front() is some((to, message)) {
-    @peers[to].receive(message)
-    @carried += 1
-    @read_events(to)
-  }
-
+  while @wire.pop_front() is some((to, message)) { @carry(to, message) }
   @wire.shrink_to_fit()
 }
 
