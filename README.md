@@ -83,7 +83,11 @@ A refresh finds the owners of the 64 keys that lie 1, 2, 4, … 2^63 steps clock
 | 1,000 | 500 | 6 | 78 |
 | 100,000 | 50,000 | 9 | 175 |
 
-**A peer never refreshes by itself.** Call `refresh` when it has `joined`, and then now and again on every peer, including the first, since older peers don't learn of newcomers. A timer with some jitter will do. Aim for once in the time that it takes the ring to double, or half of its peers to be replaced. Shortcuts that are missing or out of date only cost extra hops, and so does a change to the ring during a refresh.
+**A peer never refreshes by itself,** and older peers don't learn of newcomers. Call `refresh` when a peer has `joined`, and then:
+- **Refresh every peer, including the first, after each batch of joins or leaves.** If they never stop, do it on a timer. Don't wait for the ring to double. Among 1,000 peers that were added in rising order, that left a request taking over 100 messages, and one more refresh of every peer brought it to 6.
+- **Start those refreshes all at once,** and don't have peers take turns around the ring. The first refresh of 1,000 evenly spaced peers takes 60,000 messages at once, and 400,000 in ring order.
+
+Shortcuts that are missing or out of date only cost extra hops, and so does a change to the ring during a refresh.
 
 A leave needs no call from anyone else. The leaver gives up its shortcuts, the others drop theirs to it, and it's cleared once all that was sent to it has arrived. So a leave waits to hear from those peers, as well as from its neighbors.
 

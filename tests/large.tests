@@ -98,3 +98,30 @@ test "among 1,000 peers, a request averages at most 7 messages, and a refresh 12
   expect crowd.carried <= 120_000
   expect crowd.peers.map(peer => peer.shortcuts()) == expected
 }
+
+test "README.md's advice on refreshing works for peers that are added in rising order" {
+  set_time_limit(120s)
+  var rng = random.new(1), crowd = Crowd {}
+  is_first_refresh = each(false, true)
+  for at in 0..1000 {
+    me = Node { id: Key(at) * (Key.max_value() / 1000), address: "{at}" }
+    crowd.peers.push(if at == 0 { Peer.start(me) } else { Peer.join(me, "0") })
+    crowd.settle(edit rng)
+    if not is_first_refresh { crowd.peers[at].refresh() }
+    crowd.settle(edit rng)
+  }
+
+  crowd.carried = 0
+  for edit peer in crowd.peers { peer.refresh() }
+  crowd.settle(edit rng)
+  expect crowd.carried <= 80_000
+
+  crowd.carried = 0
+  for _ in 0..2000 {
+    key = rng.next()
+    crowd.peers[rng.below(1000)].submit(key, key)
+  }
+
+  crowd.settle(edit rng)
+  expect crowd.served == 2000 and crowd.carried <= 14_000
+}
