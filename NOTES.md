@@ -1,7 +1,7 @@
 # Notes
 
 ## Open questions about the spec
-None.
+- May a peer that hundreds of others still have shortcuts to keep more than a few kilobytes of spare room (rule 11)? For now it may. Its table of them shrinks each time that a quarter have gone, so the spare room is in proportion to the shortcuts that are left, whatever the peak was. Shrinking after each one would make their ending quadratic.
 
 ## Rules that must always hold
 1. Every key has exactly one owner, or is in exactly one handover.

@@ -93,6 +93,11 @@ A leave needs no call from anyone else. The leaver gives up its shortcuts, the o
 
 A peer from before this package had shortcuts can't read their messages, so upgrade the whole ring before any peer refreshes.
 
+## Bursts
+Once a peer is at rest and you've read its events, it has given back the memory of any burst. It keeps a few kilobytes, and room in proportion to the shortcuts that lead to it now.
+
+Many joins at once take time about in proportion to their messages, whatever the order of their identifiers. 100,000 newcomers that knock at one peer in rising order take 500,000 messages, and under a second.
+
 ## What it needs from you
 - **Deliver each message exactly once,** in any order. A message can be written with `bytes.encode` or `json.encode`, if your request and cargo types can. Peers trust each other, and nothing recovers from a crash, or from a lost or repeated message. If your transport retries, it has to discard the repeats. A repeated request is served twice, and may then hang a handover or clear a leaver too soon.
 - **Give each running peer its own address.**
@@ -154,8 +159,10 @@ For calls and messages:
 
 Those are tested in every possible order of events for some scenarios of up to five peers, and in long random runs. One more run has 400 peers join at once and then leave at once. Smaller tests check that a leave waits behind the newcomers that came before it, that a join or a request which 1,000 joins put off finishes when they stop, that messages which are out of place are refused, that random calls and messages cause no panic, and that each kind of message keeps its form in bytes and JSON.
 
-Other tests check that a refresh of a ring at rest finds just the right peers, and that one skips a leaver, leaves nothing behind in memory, and keeps old shortcuts until they're replaced. They also check the costs among 1,000 peers, that endless refreshes and requests don't put off a leave, and that a ring in which nobody refreshes says what it did before there were shortcuts.
+Other tests check that a refresh of a ring at rest finds just the right peers, and that one skips a leaver, leaves nothing behind in memory, and keeps old shortcuts until they're replaced. They also check the costs among 1,000 peers with random or rising identifiers, that endless refreshes and requests don't put off a leave, and that a ring in which nobody refreshes says what it did before there were shortcuts.
 
 For receipts, tests check that writes which wait for them keep their order through a join and a leave, that they leave nothing behind in memory, that endless tagged requests don't put off a leave, and that a ring in which nobody tags a request says what it did before there were receipts. They also check that a leaver with a receipt due takes tagged requests until a straggler, the end of a shortcut or its own refresh has come, and then refuses them.
+
+Memory and time are only tested. Tests weigh each peer at rest after drawn bursts of joins, leaves, requests and refreshes, and count the steps for each message in drawn orders of joins. The scripts in test/ try bursts of 500,000 requests and 100,000 joins. That waiting newcomers are sent on oldest first is only tested too.
 
 The counts of messages and receipts are checked for overflow at run time.
