@@ -59,6 +59,10 @@ fn Peer.release(edit self, through: Key, take taker: Node) {
 
   claim if is_fit { @carries_on_from(old self) }
   claim if is_fit and (old self).phase is :idle { @has_same_tokens(old self) }
+  claim @turns_to_leave() == (old self).turns_to_leave()
+  claim if is_fit and (old self).phase is :idle and (old self).is_tidy() and through != @me.id {
+    @is_tidy()
+  }
 
   // The newcomers that stay in line are just those that still belong here, in their order.
   claim if is_fit and (old self).is_valid() {
@@ -202,6 +206,9 @@ fn Peer.relink(edit self, take successor: Node) {
   spec me = (old self).me.address
   spec from = (old self).outgoing.node.address
   spec to = (old successor).address
+  claim @admissions() == (old self).admissions()
+  claim @turns_to_leave()
+    == (old self).turns_to_leave() + if old @departure is :asking { 1 } else { 0 }
   claim if @is_in_ring() and @departure is not :granted and old @outgoing.node != @me {
     every ticket: Ticket {
       @balance(ticket) + ticket.among(:link(me, to))

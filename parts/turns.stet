@@ -106,6 +106,7 @@ fn Peer.advance(edit self) {
   claim @is_in_ring() == ((old self).is_in_ring() and not ends_leave)
 
   if @can_finish_handover() { @finish_handover() }
+  prove if (old self).is_tidy() { @is_tidy() }
   prove if (old self).is_valid() {
     every turn in (old self).admissions() { @would_admit(turn) or not @is_in_ring() }
   }
