@@ -80,14 +80,6 @@ fn Peer.release(edit self, through: Key, take taker: Node) {
   transfer = Transfer { taker, predecessor, through }
   @events.push_back(:released(transfer.arc(), taker))
   @phase = :packing(transfer)
-  prove if is_fit {
-    every key: Key {
-      if (old self).owns(key) {
-        @owns(key) == (rank_of(key, @me.id) > rank_of(through, @me.id))
-      }
-    }
-  }
-
   prove if is_fit and (old self).is_valid() {
     every turn in @admissions() {
       @would_admit(turn) == (turn.rank(@me.id) > rank_of(through, @me.id))

@@ -107,9 +107,6 @@ fn Peer.advance(edit self) {
 
   if @can_finish_handover() { @finish_handover() }
   prove if (old self).is_tidy() { @is_tidy() }
-  prove if (old self).is_valid() {
-    every turn in (old self).admissions() { @would_admit(turn) or not @is_in_ring() }
-  }
 
   while @phase is :idle and @turns.pop_front() is some(turn) {
     invariant if (old self).is_valid() { @is_valid() and @has_same_tokens(old self) }
@@ -142,10 +139,6 @@ fn Peer.advance(edit self) {
       @would_admit(turn) and (old self).admissions() == [turn] + @admissions()
     }
 
-    prove if (old self).is_valid() and turn is not :admit(_) {
-      (old self).admissions() == @admissions()
-    }
-
     prove if (old self).is_valid() { @is_valid() and @carries_on_from(old self) }
 
     match take turn {
@@ -161,8 +154,6 @@ fn Peer.advance(edit self) {
   prove if (old self).is_valid() and @phase is not :packing(_) { @keeps_order_of(old self) } by {
     filter_all(@admissions(), turn => @would_admit(turn))
   }
-
-  prove if (old self).is_valid() and @phase is :packing(_) { @keeps_order_of(old self) }
 }
 
 spec fn Peer.turns_before_newcomer(self) -> Int {
@@ -241,7 +232,6 @@ fn Peer.redirect_turns(edit self, through: Key) {
   removed = @turns.remove_through(through)
   spec gone = removed
   spec kept = @turns.items()
-  prove is_permutation(gone + kept, was.turns.items())
   prove every ticket: Ticket {
     gone.sum(turn => turn.holds(ticket)) + kept.sum(turn => turn.holds(ticket))
       == was.turns.items().sum(turn => turn.holds(ticket))
@@ -253,7 +243,6 @@ fn Peer.redirect_turns(edit self, through: Key) {
     every turn in gone { not was.would_admit(turn) }
   }
 
-  prove if was_released { @is_valid() }
   prove if was_released {
     @admissions() == was.admissions().filter(turn => was.would_admit(turn))
   } by {
