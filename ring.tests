@@ -1,4 +1,5 @@
 import codec
+import ./test/swarm { Swarm }
 
 type TestPeer = Peer<Text, Text>
 type TestEvent = Event<Text, Text>
@@ -504,33 +505,19 @@ test "a leave doesn't go ahead of a newcomer that was already waiting" {
 }
 
 test "newcomers are admitted, and sent on, oldest first" {
-  var peers: List<TestPeer> = [TestPeer.start(Node { id: 0, address: "0" })]
-  var wire = Deque<(Int, TestMessage)>()
-  for id in [Key(30), 70, 60, 90, 40, 80, 50, 70] {
-    var newcomer = TestPeer.join(Node { id, address: "{peers.size}" }, "peer-0")
-    wire.push_back((0, sent(edit newcomer, 0)))
-    peers.push(newcomer)
-  }
+  var swarm = Swarm(keeps_log: true)
+  swarm.join_at_once([30, 70, 60, 90, 40, 80, 50, 70])
 
   var deeds = Map<Key, List<Text>>()
-  while wire.pop_front() is some((at, arrival)) {
-    edit peer = peers[at]
-    peer.receive(arrival)
-    while peer.next_event() is some(event) {
-      if event is :send(to, message) {
-        wire.push_back((to.to_int() else panic("no peer"), message))
-      }
-
-      if event is :released(_, _) { peer.hand_over("data") }
-      deed = match event {
-        :released(_, taker) => "admits {taker.id} at {taker.address}"
-        :send(to, Message { body: :straggler(:join(other)), .. }) => "sends {other.id} to {to}"
-        :send(to, Message { body: :refuse(:duplicate_id), .. }) => "refuses {to}"
-        else => continue
-      }
-
-      deeds.get_or_insert(peer.me.id, []).push(deed)
+  for (at, event) in swarm.log {
+    deed = match event {
+      :released(_, taker) => "admits {taker.id} at {taker.address}"
+      :send(to, Message { body: :straggler(:join(other)), .. }) => "sends {other.id} to {to}"
+      :send(to, Message { body: :refuse(:duplicate_id), .. }) => "refuses {to}"
+      else => continue
     }
+
+    deeds.get_or_insert(swarm.peers[at].me.id, []).push(deed)
   }
 
   // The first 70's address is 2, the second's is 8, and 90's is 4.

@@ -1,22 +1,37 @@
-// Many peers in one process, with none of the checks that would hide what they cost. Messages are
-// carried oldest first, and a peer's events are read after each call.
+// The tests' plain network: many peers in one process, with none of the checks that would hide what
+// they cost. A peer's events are read after each call.
 
-import ring { Key, Message, Node, Peer }
+import random
+import ring { Event, Key, Message, Node, Peer, Tag }
 import runtime
 
-// A peer's address is its position.
+pub data Packet { to: Size, message: Message<Int, Int> }
+
+// A peer's address is its position, and so is the data that it hands over.
 pub data Swarm {
   peers: List<Peer<Int, Int>>,
-  wire: Deque<(Int, Message<Int, Int>)> = Deque(),
+  wire: Deque<Packet> = Deque(),
   holds_data_back: Bool = false,
+  // While this is set, each event that's read goes in the log, with its peer's position.
+  keeps_log: Bool = false,
+  log: List<(Int, Event<Int, Int>)> = [],
   carried: Int = 0,
   joined: Int = 0,
   served: Int = 0,
   receipts: Int = 0,
 }
 
-pub fn Swarm.new(founder: Key = 0) -> Swarm {
-  Swarm { peers: [Peer.start(Node { id: founder, address: "0" })] }
+pub fn position(address: Str) -> Size {
+  Size(address.to_int() else panic("no peer has this address"))
+}
+
+pub fn Swarm.new(founder: Key = 0, keeps_log: Bool = false) -> Swarm {
+  Swarm { peers: [Peer.start(Node { id: founder, address: "0" })], keeps_log }
+}
+
+// Returns the positions of the peers that are in the ring.
+pub fn Swarm.members(self) -> List<Int> {
+  List.filled_by(@peers.size, at => at).filter(at => @peers[at].is_in_ring())
 }
 
 pub fn Swarm.knock(edit self, id: Key, contact: Int = 0) {
@@ -25,12 +40,37 @@ pub fn Swarm.knock(edit self, id: Key, contact: Int = 0) {
   @read_events(at)
 }
 
+pub fn Swarm.leave(edit self, at: Int) {
+  @peers[at].leave()
+  @read_events(at)
+}
+
+pub fn Swarm.refresh(edit self, at: Int) {
+  @peers[at].refresh()
+  @read_events(at)
+}
+
+pub fn Swarm.refresh_all(edit self) {
+  for at in @members() { @refresh(at) }
+}
+
+pub fn Swarm.submit(edit self, at: Int, key: Key, request: Int) {
+  @peers[at].submit(key, request)
+  @read_events(at)
+}
+
+pub fn Swarm.submit_tagged(edit self, at: Int, key: Key, request: Int, tag: Tag) {
+  @peers[at].submit_tagged(key, request, tag)
+  @read_events(at)
+}
+
 pub fn Swarm.read_events(edit self, at: Int) {
   edit peer = @peers[at]
   while peer.next_event() is some(event) {
+    if @keeps_log { @log.push((at, event)) }
     match take event {
-      :send(to, message) => @wire.push_back((to.to_int() else panic("no such peer"), message))
-      :released(_, _) => if not @holds_data_back { peer.hand_over(0) }
+      :send(to, message) => @wire.push_back(Packet { to: position(to), message })
+      :released(_, _) => if not @holds_data_back { peer.hand_over(at) }
       :joined => @joined += 1
       :deliver(_, _) => @served += 1
       :receipt(_, _, _) => @receipts += 1
@@ -39,16 +79,31 @@ pub fn Swarm.read_events(edit self, at: Int) {
   }
 }
 
-pub fn Swarm.carry(edit self, to: Int, take message: Message<Int, Int>) {
+// Returns the position of the peer that got the message.
+pub fn Swarm.carry(edit self, take packet: Packet) -> ignorable Size {
+  Packet { to, message } = take packet
   @peers[to].receive(message)
   @carried += 1
   @read_events(to)
+  to
 }
 
-// Carries every message, and then frees the wire so that only the peers take memory.
+// Carries any one message. The newest takes its place on the wire.
+pub fn Swarm.carry_any(edit self, edit rng: random.Rng) -> ignorable Size {
+  at = rng.below(@wire.size)
+  newest = @wire.pop_back() else panic("no message is on its way")
+  packet = if at == @wire.size { newest } else { replace(edit @wire[at], newest) }
+  @carry(packet)
+}
+
+// Carries every message, oldest first, and then frees the wire so that only the peers take memory.
 pub fn Swarm.settle(edit self) {
-  while @wire.pop_front() is some((to, message)) { @carry(to, message) }
+  while @wire.pop_front() is some(packet) { @carry(packet) }
   @wire.shrink_to_fit()
+}
+
+pub fn Swarm.settle_at_random(edit self, edit rng: random.Rng) {
+  while not @wire.is_empty() { @carry_any(edit rng) }
 }
 
 // The newcomers all knock at the founder before any message is carried.
@@ -61,11 +116,7 @@ pub fn Swarm.join_at_once(edit self, ids: [Key]) {
 pub fn Swarm.join_slowly(edit self, id: Key, requests: Int) {
   @holds_data_back = true
   @join_at_once([id])
-  for request in 0..requests {
-    @peers[0].submit_tagged(id, request, tag: 1)
-    @read_events(0)
-  }
-
+  for request in 0..requests { @submit_tagged(0, id, request, tag: 1) }
   @settle()
   @holds_data_back = false
   @peers[0].hand_over(0)

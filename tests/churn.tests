@@ -2,7 +2,8 @@
 
 import random
 import ring { Key }
-import ./network { Network, position }
+import ../test/swarm { position }
+import ./network { Network }
 
 const top = u64.max_value()
 

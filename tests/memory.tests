@@ -3,8 +3,7 @@
 import random
 import ring { Key }
 import tasks
-import ../test/swarm { Swarm }
-import ./network { position }
+import ../test/swarm { Swarm, position }
 
 // The most that a peer may hold for itself, and for each shortcut that leads from it or to it.
 const bytes_for_peer = 3072
@@ -13,16 +12,8 @@ const bytes_for_shortcut = 160
 type Burst = joins | slow_join | unread_requests | refreshes | leaves
 type Bursts = List<(Burst, u8)> where it.size <= 6
 
-fn members(swarm: Swarm) -> List<Int> {
-  List.filled_by(swarm.peers.size, at => at).filter(at => swarm.peers[at].is_in_ring())
-}
-
 fn leave(edit swarm: Swarm, leavers: [Int]) {
-  for at in leavers {
-    swarm.peers[at].leave()
-    swarm.read_events(at)
-  }
-
+  for at in leavers { swarm.leave(at) }
   swarm.settle()
 }
 
@@ -38,11 +29,8 @@ fn go_through(edit swarm: Swarm, burst: Burst, size: Int, edit rng: random.Rng) 
 
       swarm.read_events(0)
     }
-    :refreshes => for at in members(swarm) {
-      swarm.peers[at].refresh()
-      swarm.read_events(at)
-    }
-    :leaves => leave(edit swarm, members(swarm)[1..].first_items(size))
+    :refreshes => swarm.refresh_all()
+    :leaves => leave(edit swarm, swarm.members()[1..].first_items(size))
   }
 
   swarm.settle()
@@ -64,7 +52,7 @@ fn check_after(bursts: [(Burst, u8)], do_all_leave: Bool, seed: u64) {
   tasks.isolated(limits: tasks.Limits { memory: 1 << 30 }, () => {
     var swarm = Swarm(), rng = random.new(seed)
     for (burst, size) in bursts { go_through(edit swarm, burst, size, edit rng) }
-    if do_all_leave { leave(edit swarm, members(swarm)) }
+    if do_all_leave { leave(edit swarm, swarm.members()) }
     expect_light_peers(swarm)
   })
 }

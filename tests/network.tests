@@ -5,6 +5,7 @@
 // request is a numbered ticket, and serving it writes its number in the key's record.
 
 import ring { Arc, Hop, Key, Message, Node, Peer, Refusal, Tag }
+import ../test/swarm { position }
 
 type Ticket = Int
 
@@ -398,10 +399,6 @@ pub fn Network.members(self) -> List<Node> {
 
   members.sort_by(member => member.id)
   members
-}
-
-pub fn position(address: Str) -> Size {
-  Size(address.to_int() else panic("no host has this address"))
 }
 
 // This measures distances, so that it shares nothing with Arc.has.

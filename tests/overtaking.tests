@@ -1,18 +1,14 @@
 // Newcomers that keep landing just ahead of an errand put it off, but only until they stop.
 
 import json
-import ring { Key, Message }
-import ../test/swarm { Swarm }
+import ring { Key }
+import ../test/swarm { Packet, Swarm }
 
 // Carries every message but the one whose JSON has this text, and returns that one.
-fn carry_all_but(edit swarm: Swarm, text: Str) -> (Int, Message<Int, Int>) {
-  var held = List<(Int, Message<Int, Int>)>()
-  while swarm.wire.pop_front() is some((to, message)) {
-    if json.encode(message).contains(text) {
-      held.push((to, message))
-    } else {
-      swarm.carry(to, message)
-    }
+fn carry_all_but(edit swarm: Swarm, text: Str) -> Packet {
+  var held = List<Packet>()
+  while swarm.wire.pop_front() is some(packet) {
+    if json.encode(packet.message).contains(text) { held.push(packet) } else { swarm.carry(packet) }
   }
 
   expect held.size == 1
@@ -50,8 +46,7 @@ test "a join that 1,000 others have put off finishes once they stop" {
 test "a request that 1,000 joins have put off is served once they stop" {
   var swarm = Swarm()
   swarm.join_at_once([1_000_000, 1])
-  swarm.peers[0].submit_tagged(1_000_000, 0, tag: 1)
-  swarm.read_events(0)
+  swarm.submit_tagged(0, 1_000_000, 0, tag: 1)
   overtake(edit swarm, "tagged", List.filled_by(1000, i => Key(2 + i)))
   expect swarm.joined == 1002 and swarm.served == 0
 

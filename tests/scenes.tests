@@ -2,7 +2,8 @@
 
 import random
 import ring { Key, Node, Tag }
-import ./network { Action, Envelope, Network, position }
+import ../test/swarm { position }
+import ./network { Action, Envelope, Network }
 
 pub const eight: List<Key> = [0, 10, 20, 30, 40, 50, 60, 70]
 pub const watched: List<Key> = [3, 4, 5, 25, 33, 34, 35, 38, 40, 65, 71]

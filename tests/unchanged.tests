@@ -3,18 +3,13 @@
 import codec
 import json
 import random
-import ring { Key, Message, Node, Peer }
+import ring { Key }
 import sha256
-import ./network { position }
+import ../test/swarm { Swarm }
 
-type Transcript {
-  peers: List<Peer<Int, Int>>,
-  wire: List<(Size, Message<Int, Int>)> = [],
-  text: Text = "",
-}
-
-fn Transcript.record_events(edit self, at: Size) {
-  while @peers[at].next_event() is some(event) {
+fn transcript(swarm: Swarm) -> Text {
+  var text = ""
+  for (at, event) in swarm.log {
     line = match event {
       :send(address, message) => "send {address} {json.encode(message)}"
       :deliver(key, request) => "deliver {key} {request}"
@@ -28,38 +23,30 @@ fn Transcript.record_events(edit self, at: Size) {
       :receipt(_, _, _) => panic("no request had a tag")
     }
 
-    @text.add("{at}: {line}\n")
-    if event is :send(address, message) { @wire.push((position(address), message)) }
-    if event is :released(_, _) { @peers[at].hand_over(at) }
+    text.add("{at}: {line}\n")
   }
+
+  text
 }
 
 fn long_run(has_refreshes: Bool) -> Text {
-  var rng = random.new(1)
-  var run = Transcript { peers: [Peer.start(Node { id: 0, address: "0" })] }
+  var rng = random.new(1), swarm = Swarm(keeps_log: true)
   for step in 0..20_000 {
-    var at = rng.below(run.peers.size)
+    at = rng.below(swarm.peers.size)
     key = Key(rng.below(32)) << 59
-    if not run.wire.is_empty() and rng.below(4) > 0 {
-      (to, message) = run.wire.swap_remove(rng.below(run.wire.size))
-      at = to
-      run.peers[at].receive(message)
-    } else if run.peers[at].is_in_ring() {
+    if not swarm.wire.is_empty() and rng.below(4) > 0 {
+      swarm.carry_any(edit rng)
+    } else if swarm.peers[at].is_in_ring() {
       match rng.below(6) {
-        0 => run.peers[at].leave()
-        1 | 2 => {
-          run.peers.push(Peer.join(Node { id: key, address: "{run.peers.size}" }, "{at}"))
-          at = run.peers.size - 1
-        }
-        3 if has_refreshes => run.peers[at].refresh() catch :leaving {}
-        else => run.peers[at].submit(key, step)
+        0 => swarm.leave(at)
+        1 | 2 => swarm.knock(key, contact: at)
+        3 if has_refreshes => swarm.refresh(at) catch :leaving {}
+        else => swarm.submit(at, key, step)
       }
     }
-
-    run.record_events(at)
   }
 
-  run.text
+  transcript(swarm)
 }
 
 test "a long run without a refresh gives the messages and events that it always has" {
@@ -82,27 +69,18 @@ test "a long run with refreshes and no tags gives the messages and events that i
 
 // Newcomers come in crowds, so that long lines form, with leaves among them.
 fn crowded_run() -> Text {
-  var rng = random.new(1)
-  var run = Transcript { peers: [Peer.start(Node { id: 1 << 63, address: "0" })] }
+  var rng = random.new(1), swarm = Swarm(1 << 63, keeps_log: true)
   for _ in 0..60_000 {
-    var at = rng.below(run.peers.size)
-    if run.peers[at].is_in_ring() and run.wire.is_empty() {
-      for _ in 0..100 {
-        newcomer = Node { id: Key(rng.below(256)) << 56, address: "{run.peers.size}" }
-        run.peers.push(Peer.join(newcomer, "{at}"))
-        run.record_events(run.peers.size - 1)
-      }
-    } else if not run.wire.is_empty() {
-      (to, message) = run.wire.swap_remove(rng.below(run.wire.size))
-      at = to
-      run.peers[at].receive(message)
-      if run.peers[at].is_in_ring() and rng.below(4) == 0 { run.peers[at].leave() }
+    contact = rng.below(swarm.peers.size)
+    if not swarm.wire.is_empty() {
+      at = swarm.carry_any(edit rng)
+      if swarm.peers[at].is_in_ring() and rng.below(4) == 0 { swarm.leave(at) }
+    } else if swarm.peers[contact].is_in_ring() {
+      for _ in 0..100 { swarm.knock(Key(rng.below(256)) << 56, contact) }
     }
-
-    run.record_events(at)
   }
 
-  run.text
+  transcript(swarm)
 }
 
 test "a long run with crowds of newcomers gives the messages and events that it always has" {
