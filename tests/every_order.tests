@@ -2,6 +2,7 @@
 
 import ring { Key }
 import ./network { Envelope, Host, Network }
+import ./scenes { refreshed }
 
 const watched: List<Key> = [5, 10, 15, 20, 25, 30, 35, 40]
 
@@ -120,15 +121,9 @@ test "two newcomers join as two peers leave" {
   explore(network)
 }
 
-fn refreshed(ids: [Key]) -> Network {
-  var network = Network.new(ids, watched)
-  network.refresh_all()
-  network
-}
-
 test "two peers refresh and leave, with or without shortcuts already" {
   set_time_limit(120s)
-  var network = each(Network.new([10, 20], watched), refreshed([10, 20]))
+  var network = each(Network.new([10, 20], watched), refreshed([10, 20], watched))
   for at in 0..2 {
     network.plan_refresh(at)
     network.plan_leave(at)
@@ -140,7 +135,7 @@ test "two peers refresh and leave, with or without shortcuts already" {
 // The request goes over the shortcut from 10 to 30, for as long as that's there.
 test "any peer leaves as a shortcut is used and refreshed" {
   set_time_limit(120s)
-  var network = refreshed([10, 20, 30])
+  var network = refreshed([10, 20, 30], watched)
   network.plan_request(0, 30)
   network.plan_refresh(0)
   network.plan_leave(each(0..3))
@@ -168,7 +163,7 @@ test "a newcomer joins as a peer refreshes and another leaves" {
 
 test "a peer refreshes twice as its target leaves" {
   set_time_limit(120s)
-  var network = refreshed([10, 20])
+  var network = refreshed([10, 20], watched)
   for _ in 0..2 { network.plan_refresh(0) }
   network.plan_leave(1)
   explore(network)
@@ -183,7 +178,7 @@ test "three peers leave together, with a tagged request on its way" {
 
 test "two leavers wait for receipts from each other" {
   set_time_limit(120s)
-  var network = each(Network.new([10, 20, 30], watched), refreshed([10, 30]))
+  var network = each(Network.new([10, 20, 30], watched), refreshed([10, 30], watched))
   last = network.hosts.size - 1
   network.plan_request(0, 30, tag: 7)
   network.plan_request(last, 10, tag: 7)
@@ -203,7 +198,7 @@ test "a newcomer joins and leaves, with two tagged requests for its arc on their
 
 test "either end of a shortcut leaves as a tagged request goes over it" {
   set_time_limit(120s)
-  var network = refreshed([10, 20, 30])
+  var network = refreshed([10, 20, 30], watched)
   network.plan_request(0, 30, tag: 7)
   network.plan_leave(each(0, 2))
   explore(network)

@@ -1,30 +1,13 @@
-// Worked examples of receipts. The network checks that each comes just after its request's
-// delivery.
+// Worked examples of receipts. Peers are named by their identifiers. The network checks that each
+// receipt comes just after its request's delivery.
 
 import json
 import random
 import ring { Key, Tag }
 import ./network { Envelope, Network, Record }
 import ./scenes {
-  act, carry_the_rest, eight, hold_back, refreshed, settle_at_random, submit, watched,
-}
-
-// Returns the tag, key and server of each receipt that the peer has had, even if it has left since.
-fn receipts_of(network: Network, id: Key) -> List<(Tag, Key, Key)> {
-  host = network.hosts.first_where(host => host.peer.me.id == id) else panic("no host has this id")
-  host.receipts.map(receipt => (receipt.tag, receipt.key, receipt.server.id))
-}
-
-// Carries every message, while the users hold their data back. Returns the peers that they went to.
-fn carry_without_data(edit network: Network) -> ignorable List<Key> {
-  var path = List<Key>()
-  while not network.wire.is_empty() {
-    at = network.make(:carry(0))
-    path.push(network.hosts[at].peer.me.id)
-    network.check()
-  }
-
-  path
+  act, carry_the_rest, carry_without_data, eight, hold_back, host_of, knock, plan_leave,
+  receipts_of, refreshed, settle_at_random, submit, watched,
 }
 
 test "a receipt takes one more message, and only a tagged request gets one" {
@@ -64,7 +47,7 @@ test "requests with the same tag get a receipt each" (seed: u64) {
 
 test "there's no receipt while a request waits for a handover" {
   var network = refreshed(eight)
-  network.join(35, contact: 4)
+  knock(edit network, 35, contact: 40)
   carry_without_data(edit network)
   submit(edit network, 0, 33, tag: 1)
   submit(edit network, 40, 34, tag: 2)
@@ -88,26 +71,6 @@ test "a request that comes back to its submitter needs no message for its receip
   network.settle()
 }
 
-test "a leaver waits for its receipts, and takes tags until it's waiting for nothing else" {
-  var network = refreshed(eight)
-  submit(edit network, 40, 65, tag: 1)
-  for _ in ["to 60", "to 70"] { _ = network.make(:carry(0)) }
-  slow = hold_back(edit network)
-  act(edit network, 40, :leave)
-  submit(edit network, 40, 38, tag: 2)
-  carry_without_data(edit network)
-  submit(edit network, 40, 38, tag: 3)
-  carry_the_rest(edit network)
-  expect network.hosts[4].status is :member and network.hosts[5].peer.owns(40)
-
-  expect network.hosts[4].peer.submit_tagged(38, 0, tag: 4) fails :leaving
-  submit(edit network, 40, each(38, 65))
-  network.wire.push(slow)
-  network.settle()
-  expect receipts_of(network, 40) == [(2, 38, 40), (3, 38, 50), (1, 65, 70)]
-  expect network.hosts[4].status is :cleared
-}
-
 // Peer 40 submits a request with tag 1. Returns its receipt, which is held back.
 fn hold_back_a_receipt(edit network: Network) -> Envelope {
   submit(edit network, 40, 65, tag: 1)
@@ -115,20 +78,38 @@ fn hold_back_a_receipt(edit network: Network) -> Envelope {
   hold_back(edit network)
 }
 
+test "a leaver waits for its receipts, and takes tags until it's waiting for nothing else" {
+  var network = refreshed(eight)
+  slow = hold_back_a_receipt(edit network)
+  act(edit network, 40, :leave)
+  submit(edit network, 40, 38, tag: 2)
+  carry_without_data(edit network)
+  submit(edit network, 40, 38, tag: 3)
+  carry_the_rest(edit network)
+  expect host_of(network, 40).status is :member and host_of(network, 50).peer.owns(40)
+
+  expect host_of(edit network, 40).peer.submit_tagged(38, 0, tag: 4) fails :leaving
+  submit(edit network, 40, each(38, 65))
+  network.wire.push(slow)
+  network.settle()
+  expect receipts_of(network, 40) == [(2, 38, 40), (3, 38, 50), (1, 65, 70)]
+  expect host_of(network, 40).status is :cleared
+}
+
 // Peer 40 has asked to leave, and has to wait for both of these messages.
 fn expect_tags_taken_until(edit network: Network, other: Envelope, receipt: Envelope) {
   carry_the_rest(edit network)
-  expect network.hosts[5].peer.owns(40)
+  expect host_of(network, 50).peer.owns(40)
   submit(edit network, 40, 65, tag: 2)
-  expect network.hosts[4].unconfirmed.size == 2
+  expect host_of(network, 40).unconfirmed.size == 2
 
   network.wire.push(other)
   carry_the_rest(edit network)
-  expect network.hosts[4].peer.submit_tagged(65, 0, tag: 3) fails :leaving
+  expect host_of(edit network, 40).peer.submit_tagged(65, 0, tag: 3) fails :leaving
 
   network.wire.push(receipt)
   _ = network.make(:carry(0))
-  expect network.hosts[4].status is :cleared
+  expect host_of(network, 40).status is :cleared
   network.settle()
   expect receipts_of(network, 40) == [(2, 65, 70), (1, 65, 70)]
 }
@@ -175,7 +156,7 @@ test "a receipt may arrive after the peer that sent it has been cleared" {
   slow = hold_back(edit network)
   act(edit network, 40, :leave)
   carry_the_rest(edit network)
-  expect network.hosts[4].status is :cleared
+  expect host_of(network, 40).status is :cleared
 
   network.wire.push(slow)
   network.settle()
@@ -186,10 +167,10 @@ test "a receipt that's due doesn't hold up another peer's join or leave" {
   var network = refreshed(eight)
   submit(edit network, 40, 65, tag: 1)
   slow = hold_back(edit network)
-  network.join(35, contact: 4)
-  network.plan_leave(8)
+  knock(edit network, 35, contact: 40)
+  plan_leave(edit network, 35)
   carry_the_rest(edit network)
-  expect network.hosts[8].status is :cleared
+  expect host_of(network, 35).status is :cleared
 
   network.wire.push(slow)
   network.settle()
@@ -200,18 +181,18 @@ test "writes that each wait for the last one's receipt are served in order" (see
   joins_at = 1 + rng.below(15)
   leaves_at = joins_at + rng.below(15)
   for write in 1..=30 {
-    if write == joins_at { network.join(35, contact: rng.below(8)) }
-    if write == leaves_at { network.plan_leave(8) }
+    if write == joins_at { knock(edit network, 35, contact: eight[rng.below(8)]) }
+    if write == leaves_at { plan_leave(edit network, 35) }
     submit(edit network, 0, 33, tag: Tag(write))
-    while network.hosts[0].receipts.size < write {
+    while host_of(network, 0).receipts.size < write {
       _ = network.make(rng.choice(network.moves()) else panic("the receipt never came"))
       network.check()
     }
   }
 
   settle_at_random(edit network, edit rng)
-  receipts = network.hosts[0].receipts
+  receipts = host_of(network, 0).receipts
   expect receipts.map(receipt => receipt.tag) == List.filled_by(30, i => Tag(i + 1))
   expect receipts.all(receipt => receipt.server.id is 35 | 40)
-  expect network.hosts[4].records.has(Record { key: 33, served: receipts.map(it => it.ticket) })
+  expect host_of(network, 40).records.has(Record { key: 33, served: receipts.map(it => it.ticket) })
 }

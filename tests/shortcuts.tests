@@ -4,8 +4,8 @@ import random
 import ring { Key, Tag }
 import ./network { Action, Network }
 import ./scenes {
-  act, carry_the_rest, eight, hold_back, host_of, node, refreshed, settle_at_random, shortcuts_of,
-  submit, times_served, watched,
+  act, carry_the_rest, eight, hand_over, hold_back, host_of, knock, receiver_of, refreshed,
+  settle_at_random, shortcuts_of, statuses_of, submit, times_served, watched,
 }
 
 const top = u64.max_value()
@@ -45,7 +45,7 @@ test "a peer can have 64 shortcuts" {
 
 test "old shortcuts stay until a refresh replaces them" {
   var network = refreshed(eight)
-  network.join(35, contact: 0)
+  knock(edit network, 35, contact: 0)
   network.settle()
 
   var lists: List<List<Key>> = [shortcuts_of(network, 0)]
@@ -73,7 +73,7 @@ test "a refresh skips a peer that has asked to leave" {
   reserve = hold_back(edit network)
   act(edit network, 0, :refresh)
   carry_the_rest(edit network)
-  expect shortcuts_of(network, 0) == [10, 20, 70] and not network.hosts[0].is_refreshing
+  expect shortcuts_of(network, 0) == [10, 20, 70] and not host_of(network, 0).is_refreshing
 
   network.wire.push(reserve)
   network.settle()
@@ -83,7 +83,7 @@ test "a leaver's shortcuts end in both directions, and don't come back with its 
   var network = refreshed(eight)
   act(edit network, 40, :leave)
   network.settle()
-  network.join(40, contact: 0, replacing: 4)
+  knock(edit network, 40, contact: 0, replacing: 40)
   network.settle()
   expect shortcuts_of(network, 40).is_empty()
   expect eight.all(id => not shortcuts_of(network, id).has(40))
@@ -95,11 +95,11 @@ test "a leaver's refresh ends before it's cleared, and it isn't written to again
   // The network checks that just the last call is refused.
   for action in [Action.refresh, :refresh, :leave, :refresh] { act(edit network, 0, action) }
   settle_at_random(edit network, edit rng)
-  expect network.hosts[0].status is :cleared
+  expect host_of(network, 0).status is :cleared
 
   act(edit network, 40, :leave)
   settle_at_random(edit network, edit rng)
-  expect network.hosts[4].status is :cleared
+  expect host_of(network, 40).status is :cleared
 }
 
 test "when every peer refreshes and leaves at once, one stays with no shortcuts" (seed: u64) {
@@ -113,17 +113,17 @@ test "when every peer refreshes and leaves at once, one stays with no shortcuts"
   expect shortcuts_of(network, last.id).is_empty()
 
   act(edit network, last.id, :refresh)
-  expect network.wire.is_empty() and not network.hosts[host_of(network, last.id)].is_refreshing
+  expect network.wire.is_empty() and not host_of(network, last.id).is_refreshing
 }
 
 test "the next hop is the peer that's furthest without passing the key" {
   network = refreshed(eight)
-  peer = network.hosts[0].peer
+  peer = host_of(network, 0).peer
   expect peer.next_hop(each(0, 71)) == :here
-  expect peer.next_hop(each(5, 19)) == :successor(node(network, 10))
-  expect peer.next_hop(each(20, 39)) == :shortcut(node(network, 20))
-  expect peer.next_hop(65) == :shortcut(node(network, 40))
-  expect peer.next_hop(70) == :shortcut(node(network, 70))
+  expect peer.next_hop(each(5, 19)) == :successor(host_of(network, 10).peer.me)
+  expect peer.next_hop(each(20, 39)) == :shortcut(host_of(network, 20).peer.me)
+  expect peer.next_hop(65) == :shortcut(host_of(network, 40).peer.me)
+  expect peer.next_hop(70) == :shortcut(host_of(network, 70).peer.me)
 }
 
 test "a request takes three messages over shortcuts, and seven without" {
@@ -138,9 +138,9 @@ test "a request takes three messages over shortcuts, and seven without" {
 
 test "a join goes over shortcuts too" {
   var network = refreshed(eight)
-  network.join(40, contact: 0)
+  knock(edit network, 40, contact: 0)
   expect carry_the_rest(edit network) == [0, 40, 40]
-  expect network.hosts[8].status == :refused(:duplicate_id)
+  expect statuses_of(network, 40) == [:member, :refused(:duplicate_id)]
 }
 
 test "a leaver waits for a request that's on a shortcut" {
@@ -149,14 +149,14 @@ test "a leaver waits for a request that's on a shortcut" {
   slow = hold_back(edit network)
   act(edit network, 40, :leave)
   carry_the_rest(edit network)
-  expect network.hosts[4].status is :member and network.hosts[5].peer.owns(40)
+  expect host_of(network, 40).status is :member and host_of(network, 50).peer.owns(40)
 
   network.wire.push(slow)
   network.settle()
-  expect times_served(network, 70, 65) == 1 and network.hosts[4].status is :cleared
+  expect times_served(network, 70, 65) == 1 and host_of(network, 40).status is :cleared
   expect shortcuts_of(network, 0) == [10, 20, 70]
 
-  network.join(40, contact: 0, replacing: 4)
+  knock(edit network, 40, contact: 0, replacing: 40)
   network.settle()
   expect shortcuts_of(network, 0) == [10, 20, 70]
 
@@ -167,7 +167,7 @@ test "a leaver waits for a request that's on a shortcut" {
 
 test "a leaver waits for a request that's on a shortcut which a refresh has dropped" {
   var network = refreshed(eight)
-  network.join(35, contact: 0)
+  knock(edit network, 35, contact: 0)
   network.settle()
   expect shortcuts_of(network, 0) == [10, 20, 40, 70]
   submit(edit network, 0, 33)
@@ -175,32 +175,32 @@ test "a leaver waits for a request that's on a shortcut which a refresh has drop
 
   submit(edit network, 0, 65)
   slow = hold_back(edit network)
-  expect slow.to == host_of(network, 40)
+  expect receiver_of(network, slow) == 40
   act(edit network, 0, :refresh)
   carry_the_rest(edit network)
   act(edit network, 40, :leave)
   carry_the_rest(edit network)
-  expect network.hosts[4].status is :member
+  expect host_of(network, 40).status is :member
 
   network.wire.push(slow)
   network.settle()
-  expect times_served(network, 70, 65) == 1 and network.hosts[4].status is :cleared
+  expect times_served(network, 70, 65) == 1 and host_of(network, 40).status is :cleared
   expect shortcuts_of(network, 0) == [10, 20, 35, 70]
 }
 
 // The two withdrawals come from one address, and the first to arrive is taken for the older.
 test "a departed peer's last word may be overtaken by that of a newcomer at its address" {
   var network = refreshed([0, 40])
-  network.join(35, contact: 0)
+  knock(edit network, 35, contact: 0)
   network.settle()
   act(edit network, 0, :refresh)
   for _ in ["lookup", "offer", "drop"] { _ = network.make(:carry(0)) }
   withdrawal = hold_back(edit network)
   act(edit network, 40, :leave)
   carry_the_rest(edit network)
-  expect network.hosts[1].status is :cleared
+  expect host_of(network, 40).status is :cleared
 
-  network.join(70, contact: 0, replacing: 1)
+  knock(edit network, 70, contact: 0, replacing: 40)
   carry_the_rest(edit network)
   act(edit network, 0, :refresh)
   carry_the_rest(edit network)
@@ -210,15 +210,15 @@ test "a departed peer's last word may be overtaken by that of a newcomer at its 
   carry_the_rest(edit network)
   network.wire.push(withdrawal)
   network.settle()
-  expect network.hosts[1].status is :cleared
+  expect host_of(network, 70).status is :cleared
 }
 
 test "endless refreshes and requests, tagged or not, don't put off a leave" {
   var network = refreshed(eight)
-  leaver = each(0..eight.size)
+  leaver = each(eight)
   tag: Tag? = each(none, 7)
   for round in 0..30 {
-    if round == 10 { network.act(leaver, :leave) }
+    if round == 10 { act(edit network, leaver, :leave) }
     for member in network.members() {
       act(edit network, member.id, :refresh)
       for key in watched { submit(edit network, member.id, key, tag) }
@@ -226,10 +226,10 @@ test "endless refreshes and requests, tagged or not, don't put off a leave" {
 
     // Each message takes one round, so there are always more on their way.
     for _ in 0..network.wire.size { _ = network.make(:carry(0)) }
-    if not network.hosts[leaver].to_do.is_empty() { _ = network.make(:act(leaver, 0)) }
+    if host_of(network, leaver).to_do.has(:pack) { hand_over(edit network, leaver) }
     network.check()
   }
 
-  expect network.hosts[leaver].status is :cleared
+  expect host_of(network, leaver).status is :cleared
   network.settle()
 }
