@@ -3,11 +3,11 @@
 
 import json
 import random
-import ring { Key, Tag }
+import ring { Arc, Key, Tag }
 import ./network { Envelope, Network, Record }
 import ./scenes {
-  act, carry_the_rest, carry_without_data, eight, hold_back, host_of, knock, plan_leave,
-  receipts_of, refreshed, settle_at_random, submit, watched,
+  act, carry_the_rest, carry_until, hand_over, receiver_of, carry_without_data, eight, hold_back,
+  host_of, knock, plan_leave, receipts_of, refreshed, settle_at_random, submit, watched,
 }
 
 test "a receipt takes one more message, and only a tagged request gets one" {
@@ -174,6 +174,56 @@ test "a receipt that's due doesn't hold up another peer's join or leave" {
 
   network.wire.push(slow)
   network.settle()
+}
+
+test "a receipt that's due makes a leaver, and a newcomer behind it, wait for a distant handover" {
+  var network = refreshed(eight, watching: [20, 25, 63])
+  knock(edit network, 65, contact: 70)
+  carry_without_data(edit network)
+  submit(edit network, 20, 63, tag: 1)
+  act(edit network, 20, :leave)
+  carry_without_data(edit network)
+  hand_over(edit network, 20)
+  carry_without_data(edit network)
+  knock(edit network, 25, contact: 0)
+  carry_without_data(edit network)
+  expect host_of(network, 30).peer.arc() == Arc { after: 10, through: 30 }
+  expect host_of(network, 20).status is :member and host_of(network, 25).status is :joining
+  expect network.moves().size == 1  // Nothing can happen until 70 hands over.
+
+  hand_over(edit network, 70)
+  carry_until(edit network, it => host_of(it, 65).status is :member)
+  expect receipts_of(network, 20).is_empty()
+
+  // The network checks that the receipt comes first.
+  carry_until(edit network, it => host_of(it, 20).status is :cleared)
+  expect receipts_of(network, 20) == [(1, 63, 65)] and host_of(network, 25).status is :joining
+
+  network.settle()
+  expect host_of(network, 25).status is :member
+}
+
+// Carries every message, oldest first, but leaves those from one peer to another on the wire.
+fn carry_all_but(edit network: Network, from: Key, to: Key) {
+  loop {
+    at = network.wire.find_where(it => (it.message.from.id, receiver_of(network, it)) != (from, to))
+    _ = network.make(:carry(at else return))
+    network.check()
+  }
+}
+
+test "a handover can reorder writes that don't wait for receipts, though each link keeps order" {
+  var network = refreshed(eight)
+  knock(edit network, 35, contact: 40)
+  carry_without_data(edit network)
+  act(edit network, 30, :submit(33, 1))
+  hand_over(edit network, 40)
+  carry_all_but(edit network, from: 30, to: 40)
+  act(edit network, 30, :submit(33, 2))
+  carry_all_but(edit network, from: 30, to: 40)
+
+  network.settle()
+  expect host_of(network, 35).records.has(Record { key: 33, served: [2, 1] })
 }
 
 test "writes that each wait for the last one's receipt are served in order" (seed: u64) {

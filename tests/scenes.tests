@@ -50,6 +50,12 @@ pub fn knock(edit network: Network, id: Key, contact: Key, replacing: Key? = non
   network.join(id, position_of(network, contact), replacing.map(it => position_of(network, it)))
 }
 
+pub fn knock_at_each_other(edit network: Network, first: Key, second: Key) {
+  at = network.hosts.size
+  network.join(first, contact: at + 1)
+  network.join(second, contact: at)
+}
+
 pub fn act(edit network: Network, id: Key, action: Action) {
   expect host_of(network, id).status is :member
   network.act(position_of(network, id), action)
@@ -94,6 +100,14 @@ pub fn carry_without_data(edit network: Network) -> ignorable List<Key> {
   }
 
   path
+}
+
+// Makes the oldest move until the condition holds, which it has to before the network is at rest.
+pub fn carry_until(edit network: Network, is_done: fn(Network) -> Bool) {
+  while not is_done(network) {
+    _ = network.make(network.moves().first() else panic("the network came to rest first"))
+    network.check()
+  }
 }
 
 pub fn settle_at_random(edit network: Network, edit rng: random.Rng) {

@@ -4,8 +4,8 @@ import random
 import ring { Key, Tag }
 import ./network { Action, Network }
 import ./scenes {
-  act, carry_the_rest, eight, hand_over, hold_back, host_of, knock, receiver_of, refreshed,
-  settle_at_random, shortcuts_of, statuses_of, submit, times_served, watched,
+  act, carry_the_rest, carry_without_data, eight, hand_over, hold_back, host_of, knock, receiver_of,
+  refreshed, settle_at_random, shortcuts_of, statuses_of, submit, times_served, watched,
 }
 
 const top = u64.max_value()
@@ -65,6 +65,23 @@ test "asking to refresh during a refresh does nothing" {
   before = network
   act(edit network, 0, :refresh)
   expect network == before
+}
+
+test "a refresh waits for a key that's being handed over, and requests don't wait for it" {
+  var network = refreshed(eight)
+  knock(edit network, 35, contact: 40)
+  carry_without_data(edit network)
+  act(edit network, 0, :refresh)
+  carry_without_data(edit network)
+  expect host_of(network, 0).is_refreshing and shortcuts_of(network, 0) == [10, 20, 40, 70]
+
+  submit(edit network, 0, 65)
+  carry_without_data(edit network)
+  expect times_served(network, 70, 65) == 1
+
+  // The network checks that it gives just one `refreshed`.
+  network.settle()
+  expect shortcuts_of(network, 0) == [10, 20, 35, 70]
 }
 
 test "a refresh skips a peer that has asked to leave" {
