@@ -83,7 +83,7 @@ pub type Peer<Request: Owned, Cargo: Owned> {
   waiting: List<Errand<Request>> = [],
   held: Held = Held {},
   offered: Offered = Offered {},
-  sweep: Sweep? = none,
+  refreshing: Refresh? = none,
   // The number of this peer's tagged requests that have had no receipt yet.
   receipts_due: Size = 0,
   events: Deque<Event<Request, Cargo>> = Deque(),
@@ -247,16 +247,16 @@ pub fn Peer.refresh(edit self) fails Problem {
 
   if not @is_in_ring() { fail :not_in_ring }
   if @departure is not :staying { fail :leaving }
-  if not @is_refreshing() { @sweep_from(@me.id) }
+  if not @is_refreshing() { @refresh_beyond(@me.id) }
 }
 
 // Sends the data of the arc that this peer released to its new owner. The arc's requests wait until
 // then, so you can take your time.
 pub fn Peer.hand_over(edit self, take cargo: Cargo) fails Problem {
   claim fails == ((old self).phase is not :packing(_))
-  claim if (old self).phase is :packing(transfer) {
+  claim if (old self).phase is :packing(handover) {
     @events.items().last() is some(:send(to, message))
-      and to == transfer.taker.address
+      and to == handover.taker.address
       and message.body is :handover(_, _, sent)
       and identical(sent, old cargo)
   }
@@ -265,9 +265,9 @@ pub fn Peer.hand_over(edit self, take cargo: Cargo) fails Problem {
   claim if (old self).is_valid() { @is_valid() and @has_same_tokens(old self) }
   claim if (old self).is_sound() { @is_sound() and @balances_with(old self) }
 
-  :packing(transfer) = copy @phase else fail :nothing_released
-  @send(transfer.taker.address, :handover(transfer.predecessor, transfer.through, cargo))
-  @phase = :forwarding(transfer)
+  :packing(handover) = copy @phase else fail :nothing_released
+  @send(handover.taker.address, :handover(handover.predecessor, handover.through, cargo))
+  @phase = :forwarding(handover)
 }
 
 // Takes in a message from another peer. It fails if the message doesn't fit the peer's state, which
@@ -363,14 +363,14 @@ pub fn Peer.next_hop(self, key: Key) -> Hop? {
   // A shortcut never passes the key, and neither it nor the successor is chosen over a peer that
   // gets nearer.
   claim if result is some(:shortcut(node)) {
-    @held.links.any(link => link.node == node)
+    @held.shortcuts.any(shortcut => shortcut.target == node)
       and @successor() != node
       and @is_on_the_way(node, key)
   }
 
   claim if result is some(:successor(node) | :shortcut(node)) {
     @is_as_near(node, @outgoing.node, key)
-      and every link in @held.links { @is_as_near(node, link.node, key) }
+      and every shortcut in @held.shortcuts { @is_as_near(node, shortcut.target, key) }
   }
 
   if @is_in_ring() { @hop(key) } else { none }
@@ -398,7 +398,7 @@ pub fn Peer.successor(self) -> Node? {
 
 // Returns the peers that this one has shortcuts to, nearest first going clockwise.
 pub fn Peer.shortcuts(self) -> List<Node> {
-  claim is_permutation(result, @held.links.map(link => link.node))
+  claim is_permutation(result, @held.shortcuts.map(shortcut => shortcut.target))
 
-  @held.links.map(link => link.node).sorted_by(node => distance(@me.id, node.id))
+  @held.shortcuts.map(shortcut => shortcut.target).sorted_by(node => distance(@me.id, node.id))
 }

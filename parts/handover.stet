@@ -13,34 +13,34 @@
 part of ring
 
 // An arc that's being given away. It starts after `predecessor`.
-type Transfer { taker: Node, predecessor: Node, through: Key }
+type Handover { taker: Node, predecessor: Node, through: Key }
 
 // The receiving end of the route that a handover retires: the link from the peer's predecessor
 // until then, and at a taker, the giver's stragglers. The sender says the total as it closes it.
 type OldRoute { predecessor: Node? = none, arrived: Int = 0, total: Int? = none }
 
-fn Transfer.arc(self) -> Arc { Arc { after: @predecessor.id, through: @through } }
+fn Handover.arc(self) -> Arc { Arc { after: @predecessor.id, through: @through } }
 
 fn OldRoute.has_drained(self) -> Bool { @total == @arrived }
 
-fn Peer.transfer(self) -> read Transfer? {
+fn Peer.handover(self) -> read Handover? {
   match @phase {
-    :packing(transfer) | :forwarding(transfer) => transfer
+    :packing(handover) | :forwarding(handover) => handover
     else => none
   }
 }
 
 // The peer that this one is handing a key over to, if the key is in the arc that it released.
 spec fn Peer.taker_of(self, key: Key) -> Node? {
-  (:packing(transfer) | :forwarding(transfer)) = @phase else return none
-  if Arc { after: transfer.predecessor.id, through: transfer.through }.has(key) {
-    transfer.taker
+  (:packing(handover) | :forwarding(handover)) = @phase else return none
+  if Arc { after: handover.predecessor.id, through: handover.through }.has(key) {
+    handover.taker
   } else {
     none
   }
 }
 
-fn Peer.has_released_all(self) -> Bool { @transfer()?.through == @me.id }
+fn Peer.has_released_all(self) -> Bool { @handover()?.through == @me.id }
 
 // Gives up the start of this peer's arc to a newcomer, or all of it to the successor.
 fn Peer.release(edit self, through: Key, take taker: Node) {
@@ -77,9 +77,9 @@ fn Peer.release(edit self, through: Key, take taker: Node) {
   }
 
   predecessor = @retire_incoming(if through == @me.id { @me } else { taker })
-  transfer = Transfer { taker, predecessor, through }
-  @events.push_back(:released(transfer.arc(), taker))
-  @phase = :packing(transfer)
+  handover = Handover { taker, predecessor, through }
+  @events.push_back(:released(handover.arc(), taker))
+  @phase = :packing(handover)
   prove if is_fit and (old self).is_valid() {
     every turn in @admissions() {
       @would_admit(turn) == (turn.rank(@me.id) > rank_of(through, @me.id))
@@ -125,7 +125,7 @@ fn Peer.acquire(edit self, giver: Node, predecessor: Node, through: Key, take ca
     @has_sound_links() and every ticket: Ticket {
       @balance(ticket) + (old self).label_after_arc(giver, predecessor, through).balance(ticket)
         == (old self).balance(ticket)
-          + Handoff.of(giver, @me.address, predecessor, through).holds(ticket)
+          + Parties.of(giver, @me.address, predecessor, through).holds(ticket)
     }
   }
 
@@ -140,7 +140,7 @@ fn Peer.acquire(edit self, giver: Node, predecessor: Node, through: Key, take ca
 
   // This peer now has what the label of a `relink` would hold, and hasn't sent one yet.
   prove if (old self).is_sound() and (old self).is_due_arc(giver, predecessor, through) {
-    it = Handoff.of(giver, @me.address, predecessor, through)
+    it = Parties.of(giver, @me.address, predecessor, through)
     every ticket: Ticket {
       @balance(ticket) + Label.relink(it).holds(ticket) + ticket.among(:route(@me.address))
         == (old self).balance(ticket) + it.holds(ticket)
@@ -152,7 +152,7 @@ fn Peer.acquire(edit self, giver: Node, predecessor: Node, through: Key, take ca
     every ticket: Ticket {
       @balance(ticket) + (old self).label_after_arc(giver, predecessor, through).balance(ticket)
         == (old self).balance(ticket)
-          + Handoff.of(giver, @me.address, predecessor, through).holds(ticket)
+          + Parties.of(giver, @me.address, predecessor, through).holds(ticket)
     }
   }
 
@@ -171,7 +171,7 @@ fn Peer.dispatch_waiting(edit self) {
     waiting: @waiting,
     held: @held,
     offered: @offered,
-    sweep: @sweep,
+    refreshing: @refreshing,
     receipts_due: @receipts_due,
   })
 
@@ -246,12 +246,12 @@ fn Peer.finish_handover(edit self) {
   claim if (old self).is_sound() and (old self).can_finish_handover() { @balances_with(old self) }
 
   @old_route = OldRoute {}
-  :forwarding(transfer) = replace(edit @phase, :idle) else return
+  :forwarding(handover) = replace(edit @phase, :idle) else return
   stragglers = replace(edit @forwarded, 0)
-  if transfer.through != @me.id { return @send(transfer.taker.address, :close(stragglers)) }
+  if handover.through != @me.id { return @send(handover.taker.address, :close(stragglers)) }
 
   // A leaver's taker is its successor, so the link between them ends too.
-  @send(transfer.taker.address, :close(stragglers + @outgoing.count))
+  @send(handover.taker.address, :close(stragglers + @outgoing.count))
   @phase = :gone
   @events.push_back(:cleared)
 }

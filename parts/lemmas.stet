@@ -16,7 +16,7 @@ internal spec fn Peer.unread_events(self) -> [Event<Request, Cargo>] { @events.i
 // isn't a knock.
 internal spec fn Peer.routes_to(self, address: Text) -> Bool {
   (@successor() is some(node) and node.address == address)
-    or (any link in @held.links { link.node.address == address })
+    or (any shortcut in @held.shortcuts { shortcut.target.address == address })
     or (any key: Key {
       @next_hop(key) is some(:successor(node) | :handover(node) | :shortcut(node))
         and node.address == address
@@ -86,8 +86,8 @@ internal proof fn Peer.counts_its_traffic(self, address: Text) {
     @holds(:traffic(address)) >= event.holds(@me.address, :traffic(address))
   }
 
-  no_item_is_above_the_sum(@held.links, link => link.holds(:route(address)))
-  no_item_is_above_the_sum(@held.links, link => link.holds(:traffic(address)))
+  no_item_is_above_the_sum(@held.shortcuts, shortcut => shortcut.holds(:route(address)))
+  no_item_is_above_the_sum(@held.shortcuts, shortcut => shortcut.holds(:traffic(address)))
   no_item_is_above_the_sum(@events.items(), event => event.holds(@me.address, :route(address)))
   no_item_is_above_the_sum(@events.items(), event => event.holds(@me.address, :traffic(address)))
 }

@@ -58,7 +58,7 @@ fn Peer.expects(self, message: Message<Request, Cargo>) -> Bool {
     :relink => @can_relink()
     :close(total) => @can_close_old_route(total)
     :offer => @is_in_ring() and @is_refreshing()
-    :decline => @is_in_ring() and @sweep?.is_withdrawn == false
+    :decline => @is_in_ring() and @refreshing?.is_withdrawn == false
     :shortcut(_) => @is_in_ring() and not @offered.is_empty()
     :drop(total) => @is_in_ring() and @can_accept_drop(message.from.address, total)
     :withdraw => @is_in_ring() and @can_accept_withdrawal(message.from.address)

@@ -6,15 +6,17 @@ part of ring
 // Whether this is a leaver that's waiting for receipts, and for nothing else. It calls none of the
 // functions that the code decides that with, so that a slip in one of those can't change both.
 spec fn Peer.is_kept_by_receipts_alone(self) -> Bool {
-  has_sent_its_arc = @phase is :forwarding(transfer) and transfer.through == @me.id
+  has_sent_its_arc = @phase is :forwarding(handover) and handover.through == @me.id
   awaits_straggler = @old_route.total != @old_route.arrived or @offered.overdue > 0
-  open_shortcuts =
-    @held.links.size + @held.dropped.total() + @offered.holders.total() + @offered.withdrawn.total()
+  open_shortcuts = @held.shortcuts.size
+    + @held.dropped.total()
+    + @offered.holders.total()
+    + @offered.withdrawn.total()
   @receipts_due > 0
     and has_sent_its_arc
     and not awaits_straggler
     and open_shortcuts == 0
-    and @sweep is none
+    and @refreshing is none
 }
 
 spec fn Peer.has_just_delivered(self, key: Key) -> Bool {

@@ -4,7 +4,7 @@
 part of ring
 
 // A refresh that's under way.
-type Sweep {
+type Refresh {
   // The shortcuts up to and including this identifier are new.
   reached: Key,
   // Whether a `withdraw` has overtaken the offer that answers its lookup.
@@ -17,28 +17,28 @@ fn key_beyond(origin: Key, reached: Key) -> Key? {
   if power < 64 { origin +% (Key(1) << power) } else { none }
 }
 
-internal fn Peer.is_refreshing(self) -> Bool { @sweep is not none }
+internal fn Peer.is_refreshing(self) -> Bool { @refreshing is not none }
 
 // Whether the peer has done nothing since then but take a step of its refresh.
-spec fn Peer.has_only_swept(self, was: Peer<Request, Cargo>) -> Bool {
+spec fn Peer.has_only_refreshed(self, was: Peer<Request, Cargo>) -> Bool {
   @has_same_place(was)
     and @turns.items() == was.turns.items()
-    and (@transfer() is not none or @forwarded == was.forwarded)
+    and (@handover() is not none or @forwarded == was.forwarded)
     and @has_cleared_event() == was.has_cleared_event()
     and @gains_no_shortcut_as_leaver(was)
     and @carries_on_from(was)
 }
 
-fn Peer.sweep_from(edit self, reached: Key) {
-  @sweep = Sweep { reached }
-  key = key_beyond(@me.id, reached) else return @end_sweep(reached)
+fn Peer.refresh_beyond(edit self, reached: Key) {
+  @refreshing = Refresh { reached }
+  key = key_beyond(@me.id, reached) else return @end_refresh(reached)
   @dispatch(:lookup(key, @me))
 }
 
 // Ends the refresh, and drops the shortcuts that are further than `reached`.
-fn Peer.end_sweep(edit self, reached: Key) {
+fn Peer.end_refresh(edit self, reached: Key) {
   @drop_shortcuts(Arc { after: reached, through: @me.id })
-  @sweep = none
+  @refreshing = none
   @events.push_back(:refreshed)
 }
 
@@ -53,8 +53,8 @@ fn Peer.answer_lookup(edit self, asker: Node) {
     }
   }
 
-  if asker == @me and @sweep is some(sweep) and not sweep.is_withdrawn {
-    @end_sweep(sweep.reached)
+  if asker == @me and @refreshing is some(refresh) and not refresh.is_withdrawn {
+    @end_refresh(refresh.reached)
   } else if @departure is :staying {
     @offer_shortcut(asker.address)
   } else {
@@ -64,8 +64,8 @@ fn Peer.answer_lookup(edit self, asker: Node) {
 
 // A shortcut that's found again is replaced like any other, since its target has counted an offer.
 fn Peer.accept_answer(edit self, take owner: Node, is_offer: Bool) {
-  proved require @is_in_ring() and (is_offer or @sweep?.is_withdrawn == false)
-  claim @has_only_swept(old self) and @has_same_tokens(old self)
+  proved require @is_in_ring() and (is_offer or @refreshing?.is_withdrawn == false)
+  claim @has_only_refreshed(old self) and @has_same_tokens(old self)
   claim every ticket: Ticket {
     brought = if is_offer {
       of_offer(@me.address, (old owner).address, ticket)
@@ -76,14 +76,14 @@ fn Peer.accept_answer(edit self, take owner: Node, is_offer: Bool) {
     @balance(ticket) == (old self).balance(ticket) + brought
   }
 
-  sweep = @sweep else panic("an answer is only expected during a refresh")
-  @drop_shortcuts(Arc { after: sweep.reached, through: owner.id })
-  if sweep.is_withdrawn {
+  refresh = @refreshing else panic("an answer is only expected during a refresh")
+  @drop_shortcuts(Arc { after: refresh.reached, through: owner.id })
+  if refresh.is_withdrawn {
     @send(owner.address, :drop(0))
   } else if is_offer {
-    @held.links.push(Link { node: owner })
+    @held.shortcuts.push(Shortcut { target: owner })
   }
 
   // A leaver's refresh is cut short, and keeps nothing.
-  if @departure is :staying { @sweep_from(owner.id) } else { @end_sweep(@me.id) }
+  if @departure is :staying { @refresh_beyond(owner.id) } else { @end_refresh(@me.id) }
 }

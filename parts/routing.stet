@@ -63,7 +63,7 @@ fn Peer.dispatch(edit self, take errand: Errand<Request>) {
   claim if @is_in_ring() { @carries_on_from(old self) }
   claim @turns.items() == (old @turns).items() + (old self).turns_for(old errand)
   claim @gains_no_shortcut_as_leaver(old self)
-  claim if @transfer() is none { @forwarded == old @forwarded }
+  claim if @handover() is none { @forwarded == old @forwarded }
   claim if @is_in_ring() {
     every ticket: Ticket {
       @balance(ticket) == (old self).balance(ticket) + (old errand).holds(ticket)
@@ -106,10 +106,10 @@ fn Peer.deliver(edit self, key: Key, take request: Request) {
 
 fn Peer.hop(self, key: Key) -> Hop {
   if @owns(key) { return :here }
-  if @transfer() is some(transfer) and transfer.arc().has(key) { return :handover(transfer.taker) }
+  if @handover() is some(handover) and handover.arc().has(key) { return :handover(handover.taker) }
   successor = @outgoing.node
   at = @held.find_best(@me.id, successor.id, key) else return :successor(successor)
-  :shortcut(@held.links[at].node)
+  :shortcut(@held.shortcuts[at].target)
 }
 
 fn Peer.send_clockwise(edit self, take body: Body<Request, Cargo>) {

@@ -10,9 +10,12 @@
 
 part of ring
 
+// The holder's end of a shortcut, with the number of errands that it has sent over it.
+type Shortcut { target: Node, sent: Int = 0 }
+
 // The holder's ends of a peer's shortcuts.
 type Held {
-  links: List<Link> = [],
+  shortcuts: List<Shortcut> = [],
   // The targets that have been sent a `drop`, and haven't answered.
   dropped: Tally = Tally(),
 }
@@ -27,32 +30,35 @@ type Offered {
   overdue: Int = 0,
 }
 
-fn Held.find(self, target: Str) -> Size? { @links.find_where(link => link.node.address == target) }
+fn Held.find(self, target: Str) -> Size? {
+  @shortcuts.find_where(shortcut => shortcut.target.address == target)
+}
 
 // Finds the shortcut that goes furthest without passing the key, unless the successor does as well.
 fn Held.find_best(self, origin: Key, successor: Key, key: Key) -> Size? {
   spec goal = distance(origin, key)
   spec to_beat = if distance(origin, successor) <= goal { distance(origin, successor) } else { 0 }
   claim if result is some(at) {
-    at < @links.size and to_beat < distance(origin, @links[at].node.id) <= goal
+    at < @shortcuts.size and to_beat < distance(origin, @shortcuts[at].target.id) <= goal
   }
 
-  claim every link in @links {
-    chosen = if result is some(at) { distance(origin, @links[at].node.id) } else { to_beat }
-    not chosen < distance(origin, link.node.id) <= goal
+  claim every shortcut in @shortcuts {
+    chosen = if result is some(at) { distance(origin, @shortcuts[at].target.id) } else { to_beat }
+    not chosen < distance(origin, shortcut.target.id) <= goal
   }
 
   limit = distance(origin, key)
   var best: Size? = none
   var furthest = if distance(origin, successor) <= limit { distance(origin, successor) } else { 0 }
-  for at, link in @links {
+  for at, shortcut in @shortcuts {
     invariant match best {
-      some(i) =>
-        i < at and furthest == distance(origin, @links[i].node.id) and to_beat < furthest <= limit
+      some(i) => i < at
+        and furthest == distance(origin, @shortcuts[i].target.id)
+        and to_beat < furthest <= limit
       none => furthest == to_beat
     }
 
-    reach = distance(origin, link.node.id)
+    reach = distance(origin, shortcut.target.id)
     if furthest < reach <= limit {
       best = at
       furthest = reach
@@ -62,7 +68,7 @@ fn Held.find_best(self, origin: Key, successor: Key, key: Key) -> Size? {
   best
 }
 
-fn Held.is_empty(self) -> Bool { @links.is_empty() and @dropped.is_empty() }
+fn Held.is_empty(self) -> Bool { @shortcuts.is_empty() and @dropped.is_empty() }
 
 fn Offered.is_empty(self) -> Bool {
   @holders.is_empty() and @withdrawn.is_empty() and @overdue <= 0
@@ -75,7 +81,13 @@ fn Peer.is_done_with_shortcuts(self) -> Bool {
 
 // Whether the peer has done nothing since then but change its shortcuts or its refresh, and say so.
 spec fn Peer.has_only_changed_shortcuts(self, was: Peer<Request, Cargo>) -> Bool {
-  identical(self, Peer { ..was, held: @held, offered: @offered, sweep: @sweep, events: @events })
+  identical(self, Peer {
+    ..was,
+    held: @held,
+    offered: @offered,
+    refreshing: @refreshing,
+    events: @events,
+  })
     and @gains_no_shortcut_as_leaver(was)
     and @has_cleared_event() == was.has_cleared_event()
     and @has_same_tokens(was)
@@ -93,7 +105,7 @@ fn Peer.send_over_shortcut(edit self, target: Str, take errand: Errand<Request>)
   }
 
   at = @held.find(target) else panic("a hop only names a shortcut that the peer holds")
-  @held.links[at].count += 1
+  @held.shortcuts[at].sent += 1
   @send(target, :shortcut(errand))
 }
 
@@ -102,21 +114,21 @@ fn Peer.drop_shortcuts(edit self, arc: Arc) {
   claim terminates
   claim @has_only_changed_shortcuts(old self)
   claim if @is_in_ring() { @balances_with(old self) }
-  claim every link in @held.links { not arc.has(link.node.id) }
+  claim every shortcut in @held.shortcuts { not arc.has(shortcut.target.id) }
 
-  while @held.links.find_where(link => arc.has(link.node.id)) is some(at) {
+  while @held.shortcuts.find_where(shortcut => arc.has(shortcut.target.id)) is some(at) {
     invariant @has_only_changed_shortcuts(old self)
     invariant if @is_in_ring() { @balances_with(old self) }
-    decreases @held.links.size
+    decreases @held.shortcuts.size
 
-    @held.dropped.add(@held.links[at].node.address)
+    @held.dropped.add(@held.shortcuts[at].target.address)
     @close_shortcut(at)
   }
 }
 
 fn Peer.close_shortcut(edit self, at: Size) {
-  Link { node, count } = @held.links.remove(at)
-  @send(node.address, :drop(count))
+  Shortcut { target, sent } = @held.shortcuts.remove(at)
+  @send(target.address, :drop(sent))
 }
 
 fn Peer.end_all_shortcuts(edit self) {
@@ -126,7 +138,7 @@ fn Peer.end_all_shortcuts(edit self) {
 
   @drop_shortcuts(Arc { after: @me.id, through: @me.id })
   while @offered.holders.pop() is some(holder) {
-    invariant @has_only_changed_shortcuts(old self) and @held.links.is_empty()
+    invariant @has_only_changed_shortcuts(old self) and @held.shortcuts.is_empty()
     invariant if @is_in_ring() { @balances_with(old self) }
     decreases @offered.holders.total()
 
@@ -156,7 +168,7 @@ fn Peer.accept_drop(edit self, holder: Str, total: Int) {
 }
 
 fn Peer.can_accept_withdrawal(self, target: Str) -> Bool {
-  @held.dropped.has(target) or @held.find(target) is not none or @sweep?.is_withdrawn == false
+  @held.dropped.has(target) or @held.find(target) is not none or @refreshing?.is_withdrawn == false
 }
 
 fn Peer.accept_withdrawal(edit self, target: Str) {
@@ -168,6 +180,6 @@ fn Peer.accept_withdrawal(edit self, target: Str) {
 
   if @held.dropped.has(target) { return @held.dropped.remove(target) }
   if @held.find(target) is some(at) { return @close_shortcut(at) }
-  edit sweep = @sweep else panic("only a refresh's offer can be overtaken")
-  sweep.is_withdrawn = true
+  edit refresh = @refreshing else panic("only a refresh's offer can be overtaken")
+  refresh.is_withdrawn = true
 }

@@ -15,8 +15,8 @@ internal spec type Ticket =
   | reply(Text)  // This peer expects an `offer` or a `withdraw`. A `decline` stands for both.
   | receipt(Text)  // This peer expects a receipt.
   | link(Text, Text)  // The first peer expects a grant from the second, or to be relinked from it.
-  | giving(Handoff)  // The giver expects the peer before the arc to close its route.
-  | taking(Text, Text, Key?)  // The same of a taker and its giver. It has a Handoff's other fields.
+  | giving(Parties)  // The giver expects the peer before the arc to close its route.
+  | taking(Text, Text, Key?)  // The same of a taker and its giver. The rest is as in Parties.
   | relink(Text, Text)  // A label expects this message, from the first peer to the second.
   | close(Text)  // A label expects this message, to this peer.
   | tag(Text, Tag, Key)  // This peer's user, and not the peer, expects this very receipt.
@@ -31,23 +31,23 @@ internal spec type Ticket =
 internal spec fn Ticket.can_be_owed(self) -> Bool { self is :traffic(_) | :identifier(_) }
 
 // Who takes part in a handover. `leaver` is the giver's identifier, unless this is a join.
-internal spec data Handoff { giver: Text, taker: Text, predecessor: Text, leaver: Key? }
+internal spec data Parties { giver: Text, taker: Text, predecessor: Text, leaver: Key? }
 
 // A `relink` or a `close` doesn't say which handover it's part of. So a proof keeps a label for
 // each one that's on its way, and the label holds the tickets that depend on that.
 internal spec type Label =
   | blank
-  | relink(Handoff)
-  | close_to_giver(Handoff)
-  | close_to_taker(Handoff)
+  | relink(Parties)
+  | close_to_giver(Parties)
+  | close_to_taker(Parties)
 
-spec fn Handoff.of(giver: Node, taker: Text, predecessor: Node, through: Key) -> Handoff {
+spec fn Parties.of(giver: Node, taker: Text, predecessor: Node, through: Key) -> Parties {
   leaver: Key? = if through == giver.id { through } else { none }
-  Handoff { giver: giver.address, taker, predecessor: predecessor.address, leaver }
+  Parties { giver: giver.address, taker, predecessor: predecessor.address, leaver }
 }
 
-spec fn Peer.handoff(self, transfer: Transfer) -> Handoff {
-  Handoff.of(@me, transfer.taker.address, transfer.predecessor, transfer.through)
+spec fn Peer.parties_to(self, handover: Handover) -> Parties {
+  Parties.of(@me, handover.taker.address, handover.predecessor, handover.through)
 }
 
 // The identifier of the leaver whose arc a settling peer has acquired, or none after its own join.
@@ -84,13 +84,13 @@ spec fn of_leaver(leaver: Key?, ticket: Ticket) -> Int {
 }
 
 // What the last `close` of a handover brings to its taker, given the predecessor's successor.
-spec fn Handoff.for_taker(self, successor: Text, ticket: Ticket) -> Int {
+spec fn Parties.for_taker(self, successor: Text, ticket: Ticket) -> Int {
   ticket.among(:taking(@taker, @predecessor, @leaver))
     + ticket.among(:link(@predecessor, successor))
 }
 
 // A newcomer's giver is its successor from then on.
-spec fn Handoff.for_giver(self, ticket: Ticket) -> Int {
+spec fn Parties.for_giver(self, ticket: Ticket) -> Int {
   if @leaver is none { ticket.among(:link(@taker, @giver)) } else { 0 }
 }
 
@@ -140,7 +140,7 @@ internal spec fn Message.holds(self, to: Text, ticket: Ticket) -> Int {
       errand.holds(ticket) + ticket.among(:traffic(to))
     :reserve => ticket.among(:traffic(to))
     :grant => ticket.among(:link(to, from)) + ticket.among(:reservation(from))
-    :handover(predecessor, through, _) => Handoff.of(@from, to, predecessor, through).holds(ticket)
+    :handover(predecessor, through, _) => Parties.of(@from, to, predecessor, through).holds(ticket)
     :relink => ticket.among(:relink(from, to)) + ticket.among(:route(from))
     :close(total) =>
       ticket.among(:close(to)) + ticket.among(:route(to)) - of_traffic(to, total, ticket)
@@ -153,7 +153,7 @@ internal spec fn Message.holds(self, to: Text, ticket: Ticket) -> Int {
 }
 
 // For the message that has the arc.
-spec fn Handoff.holds(self, ticket: Ticket) -> Int {
+spec fn Parties.holds(self, ticket: Ticket) -> Int {
   ticket.among(:giving(self)) + ticket.among(:link(@predecessor, @giver)) + match @leaver {
     some(id) => ticket.among(:reservation(@taker)) - ticket.among(:identifier(id))
     none => ticket.among(:admission(@taker)) + ticket.among(:route(@giver))
@@ -169,15 +169,14 @@ internal spec fn Event.holds(self, me: Text, ticket: Ticket) -> Int {
   }
 }
 
-// For the holder's end of a shortcut.
-spec fn Link.holds(self, ticket: Ticket) -> Int {
-  ticket.among(:route(@node.address)) - of_traffic(@node.address, @count, ticket)
+spec fn Shortcut.holds(self, ticket: Ticket) -> Int {
+  ticket.among(:route(@target.address)) - of_traffic(@target.address, @sent, ticket)
 }
 
 spec fn Held.holds(self, ticket: Ticket) -> Int {
   claim if not ticket.can_be_owed() { result >= 0 }
 
-  @links.sum(link => link.holds(ticket))
+  @shortcuts.sum(shortcut => shortcut.holds(ticket))
 }
 
 spec fn Offered.holds(self, me: Text, ticket: Ticket) -> Int {
@@ -187,8 +186,8 @@ spec fn Offered.holds(self, me: Text, ticket: Ticket) -> Int {
 spec fn Peer.issues_for_shortcuts(self, ticket: Ticket) -> Int {
   if ticket == :route(@me.address) { return @offered.holders.total() + @offered.withdrawn.total() }
   if ticket != :reply(@me.address) { return 0 }
-  @held.links.size + @held.dropped.total() + match @sweep {
-    some(sweep) => if sweep.is_withdrawn { 1 } else { 2 }
+  @held.shortcuts.size + @held.dropped.total() + match @refreshing {
+    some(refresh) => if refresh.is_withdrawn { 1 } else { 2 }
     none => 0
   }
 }
@@ -213,8 +212,8 @@ internal spec fn Peer.issues(self, ticket: Ticket) -> Int {
   incoming + outgoing + @issues_for_shortcuts(ticket) + match @phase {
     :reserved_for_predecessor => ticket.among(:reservation(me))
     :packing(_) => ticket.among(:route(me))
-    :forwarding(transfer) if is_open =>
-      ticket.among(:route(me)) + ticket.among(:giving(@handoff(transfer)))
+    :forwarding(handover) if is_open =>
+      ticket.among(:route(me)) + ticket.among(:giving(@parties_to(handover)))
     :settling if is_open =>
       ticket.among(:route(me)) + ticket.among(:taking(me, @incoming.node.address, @leaver()))
     else => 0
@@ -238,8 +237,8 @@ spec fn Peer.holds_for_links(self, ticket: Ticket) -> Int {
   heard + outgoing + grant + match @phase {
     :idle | :reserved_for_self => incoming
     :settling => if is_closed { incoming } else { -of_leaver(@leaver(), ticket) }
-    :packing(transfer) => {
-      it = @handoff(transfer)
+    :packing(handover) => {
+      it = @parties_to(handover)
       join = if it.leaver is none {
         of_newcomer(it.taker, ticket) + ticket.among(:route(me))
       } else {
@@ -248,8 +247,8 @@ spec fn Peer.holds_for_links(self, ticket: Ticket) -> Int {
 
       join + ticket.among(:link(it.predecessor, me)) - of_traffic(it.taker, @forwarded, ticket)
     }
-    :forwarding(transfer) => {
-      it = @handoff(transfer)
+    :forwarding(handover) => {
+      it = @parties_to(handover)
       join = if it.leaver is none { ticket.among(:route(it.taker)) } else { 0 }
       closed = if is_closed { it.for_giver(ticket) + it.for_taker(it.taker, ticket) } else { 0 }
       join + closed + of_leaver(it.leaver, ticket) - of_traffic(it.taker, @forwarded, ticket)
@@ -280,8 +279,8 @@ spec fn Peer.has_sound_links(self) -> Bool {
     and (@phase is not :knocking or @incoming.node == @me)
     and (@phase is not :settling or @owns(@leaver() else @me.id))
     and (@is_draining() or @old_route.total is none)
-    and match @transfer() {
-      some(transfer) => transfer.taker
+    and match @handover() {
+      some(handover) => handover.taker
         == if @has_released_all() { @outgoing.node } else { @incoming.node }
       none => @forwarded == 0
     }
@@ -306,7 +305,7 @@ internal spec fn Peer.is_due(self, message: Message<Request, Cargo>, label: Labe
 
 spec fn Peer.is_due_arc(self, giver: Node, predecessor: Node, through: Key) -> Bool {
   me = @me.address
-  (giver.address != me or @issues(:giving(Handoff.of(giver, me, predecessor, through))) > 0)
+  (giver.address != me or @issues(:giving(Parties.of(giver, me, predecessor, through))) > 0)
     and (through != giver.id or @issues(:reservation(me)) > 0)
     and (predecessor != @me or @issues(:link(me, giver.address)) > 0)
 }
@@ -325,14 +324,14 @@ internal spec fn Peer.label_of_answer(
 }
 
 spec fn Peer.label_after_arc(self, giver: Node, predecessor: Node, through: Key) -> Label {
-  it = Handoff.of(giver, @me.address, predecessor, through)
+  it = Parties.of(giver, @me.address, predecessor, through)
   if predecessor == @me { :close_to_giver(it) } else { :relink(it) }
 }
 
 // The label of the `close` that this peer has sent if it has finished giving an arc since then.
 internal spec fn Peer.label_of_finish(self, was: Peer<Request, Cargo>) -> Label {
-  if was.phase is :forwarding(transfer) and @phase is not :forwarding(_) {
-    :close_to_taker(was.handoff(transfer))
+  if was.phase is :forwarding(handover) and @phase is not :forwarding(_) {
+    :close_to_taker(was.parties_to(handover))
   } else {
     :blank
   }

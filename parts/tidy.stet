@@ -13,7 +13,7 @@ internal spec fn Peer.has_cleared_event(self) -> Bool {
 // nothing waits at it or is due to it.
 internal spec fn Peer.holds_nothing(self) -> Bool {
   @arc() is none
-    and @transfer() is none
+    and @handover() is none
     and @turns.items().is_empty()
     and @waiting.is_empty()
     and @is_done_with_shortcuts()
@@ -26,7 +26,7 @@ spec fn Peer.is_staying(self) -> Bool {
 }
 
 spec fn Peer.has_ended_its_shortcuts(self) -> Bool {
-  @held.links.is_empty() and @offered.holders.total() == 0
+  @held.shortcuts.is_empty() and @offered.holders.total() == 0
 }
 
 spec fn Peer.gains_no_shortcut_as_leaver(self, was: Peer<Request, Cargo>) -> Bool {

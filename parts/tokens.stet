@@ -61,7 +61,7 @@ spec fn Errand.count(self, token: Token<Request>) -> Int {
 
 // Whether the peer has released this key, and not yet sent it.
 internal spec fn Peer.is_packing(self, key: Key) -> Bool {
-  @phase is :packing(transfer) and transfer.arc().has(key)
+  @phase is :packing(handover) and handover.arc().has(key)
 }
 
 spec fn Peer.has_same_tokens(self, other: Peer<Request, Cargo>) -> Bool {

@@ -13,8 +13,8 @@ type Phase =
   | idle                      // The link isn't reserved.
   | reserved_for_self         // The peer wants to leave, and is waiting for its successor's link.
   | reserved_for_predecessor  // Its predecessor may leave, and will then hand over its arc.
-  | packing(Transfer)         // The peer has released an arc, and is waiting for its user's cargo.
-  | forwarding(Transfer)      // It has sent the arc, and its old route is draining.
+  | packing(Handover)         // The peer has released an arc, and is waiting for its user's cargo.
+  | forwarding(Handover)      // It has sent the arc, and its old route is draining.
   | settling                  // It has acquired an arc, and the route from the giver is draining.
   | gone
 
@@ -41,8 +41,8 @@ spec fn Peer.keeps_order_of(self, was: Peer<Request, Cargo>) -> Bool {
 
 // If this peer has begun to admit a newcomer since then, it's the one that had waited longest.
 spec fn Peer.admits_oldest_of(self, was: Peer<Request, Cargo>) -> Bool {
-  if was.phase is not :packing(_) and @phase is :packing(transfer) and transfer.through != @me.id {
-    was.admissions().is_empty() or was.admissions()[0] == :admit(transfer.taker)
+  if was.phase is not :packing(_) and @phase is :packing(handover) and handover.through != @me.id {
+    was.admissions().is_empty() or was.admissions()[0] == :admit(handover.taker)
   }
 }
 
@@ -89,7 +89,7 @@ fn Peer.consider_newcomer(edit self, take newcomer: Node) {
 
 fn Peer.consider_leaver(edit self) {
   // A giver's old predecessor is about to be relinked, and will then ask its new successor.
-  if @transfer() is none { @turns.push_back(:let_predecessor_leave) }
+  if @handover() is none { @turns.push_back(:let_predecessor_leave) }
 }
 
 // Ends the change that's under way if it's done, and then starts the next one if it can.
