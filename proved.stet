@@ -1,7 +1,7 @@
 // Proves rules about a whole ring, of any size. It has no "pub module" line, so the package's users
 // can't import it.
 
-part proofs/network
+part proofs/addressed_world
 
 import bytes
 import json
@@ -17,7 +17,7 @@ pub type World {
   refreshes_started: Int = 0,
   refreshes_ended: Int = 0,
 }
-  claim every peer in @peers { peer.is_valid() and peer.is_tidy() }
+  claim every peer in @peers { peer.strands_no_newcomer() and peer.strands_nothing() }
 
   // Each key is in one place, and each request that was accepted is delivered or on its way.
   // Each refresh that started has ended once, or is still at its peer.

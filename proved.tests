@@ -1,9 +1,10 @@
-// The proofs about a World or a Network would say little if it refused what a real ring does.
+// The proofs about a World or an AddressedWorld would say little if it refused what a real ring
+// does.
 
 fn node(id: Key, address: Str) -> Node { Node { id, address } }
 
 // Handles every event and carries every message, newest first, until the ring is at rest.
-fn Network.settle(edit self) {
+fn AddressedWorld.settle(edit self) {
   for _ in 0..30 {
     for at in 0..@peers.size {
       _ = @hand_over(at, 0) catch :nothing_released {}
@@ -17,29 +18,29 @@ fn Network.settle(edit self) {
   }
 }
 
-test "the network that's proved about lets a peer join, leave and come back" {
-  var network = Network.start(node(10, "a"))
-  network.join(node(20, "b"), contact: "a")
-  network.join(node(30, "c"), contact: "a")
-  network.settle()
-  expect network.peers.all(peer => peer.is_in_ring())
-  expect network.join(node(40, "b"), contact: "a") fails :address_in_use
+test "the addressed world that's proved about lets a peer join, leave and come back" {
+  var world = AddressedWorld.start(node(10, "a"))
+  world.join(node(20, "b"), contact: "a")
+  world.join(node(30, "c"), contact: "a")
+  world.settle()
+  expect world.peers.all(peer => peer.is_in_ring())
+  expect world.join(node(40, "b"), contact: "a") fails :address_in_use
 
-  for at in 0..3 { network.refresh(at) }
-  network.settle()
-  expect network.peers[0].shortcuts() == [node(20, "b"), node(30, "c")]
+  for at in 0..3 { world.refresh(at) }
+  world.settle()
+  expect world.peers[0].shortcuts() == [node(20, "b"), node(30, "c")]
 
-  network.submit(0, 30, 8)
-  network.submit(0, 20, 7)
-  network.submit_tagged(1, 10, 6, tag: 5)
-  network.leave(1)
-  network.settle()
-  expect network.receipts == [("b", 5, 10)]
-  expect network.peers.map(peer => peer.is_in_ring()) == [true, false, true]
+  world.submit(0, 30, 8)
+  world.submit(0, 20, 7)
+  world.submit_tagged(1, 10, 6, tag: 5)
+  world.leave(1)
+  world.settle()
+  expect world.receipts == [("b", 5, 10)]
+  expect world.peers.map(peer => peer.is_in_ring()) == [true, false, true]
 
-  network.join(node(20, "b"), contact: "c")
-  network.settle()
-  expect network.peers[3].owns(20)
+  world.join(node(20, "b"), contact: "c")
+  world.settle()
+  expect world.peers[3].owns(20)
 }
 
 // A World's messages have no address, so each goes to the one of its two peers that didn't send it.

@@ -7,7 +7,7 @@ pub module
 
 part parts/messages, parts/routing, parts/turns, parts/handover, parts/shortcuts, parts/refresh
 part parts/line, parts/receipts
-part parts/tokens, parts/tidy, parts/story, parts/tickets, parts/lemmas
+part parts/tokens, parts/nothing_stranded, parts/truthful_events, parts/tickets, parts/lemmas
 
 import bytes { Bytes }
 import json { Json }
@@ -90,15 +90,15 @@ pub type Peer<Request: Owned, Cargo: Owned> {
 }
   claim @turns.owner == @me.id
   claim every pub method {
-    if (old self).is_tidy() { @is_tidy() }
+    if (old self).strands_nothing() { @strands_nothing() }
   }
   // The events say what has happened, in an order that's safe to act on.
   claim every pub method except [next_event] {
-    if (old self).is_valid() { @carries_on_from(old self) }
+    if (old self).strands_no_newcomer() { @carries_on_from(old self) }
   }
   // Nothing but its own user can make a peer leave.
   claim every pub method except [leave] {
-    if (old self).is_tidy() and (old self).is_staying() { @is_staying() }
+    if (old self).strands_nothing() and (old self).is_staying() { @is_staying() }
   }
   // There's no way back into the ring.
   claim every pub method {
@@ -107,7 +107,10 @@ pub type Peer<Request: Owned, Cargo: Owned> {
 
 // Starts a new ring, in which this peer owns every key.
 pub fn Peer.start(take me: Node) -> Peer<Request, Cargo> {
-  claim result.is_valid() and result.is_tidy() and result.is_sound() and result.is_staying()
+  claim result.strands_no_newcomer()
+    and result.strands_nothing()
+    and result.strands_nothing_and_links_fit()
+    and result.is_staying()
   claim every ticket: Ticket { result.balance(ticket) == 0 }
   claim every token: Token<Request> {
     result.count(token) == if token is :key(_) { 1 } else { 0 }
@@ -127,7 +130,10 @@ pub fn Peer.start(take me: Node) -> Peer<Request, Cargo> {
 // Makes a peer that asks to join the ring of the peer at the address `contact`. The answer is the
 // event `joined` or `join_refused`.
 pub fn Peer.join(take me: Node, contact: Str) -> Peer<Request, Cargo> {
-  claim result.is_valid() and result.is_tidy() and result.is_sound() and result.is_staying()
+  claim result.strands_no_newcomer()
+    and result.strands_nothing()
+    and result.strands_nothing_and_links_fit()
+    and result.is_staying()
   claim every ticket: Ticket { result.balance(ticket) == 0 }
   claim every token: Token<Request> { result.count(token) == 0 }
   claim every key: Key {
@@ -147,8 +153,13 @@ pub fn Peer.leave(edit self) fails Problem {
   claim terminates
   claim fails == not (old self).is_in_ring()
   claim if fails { identical(self, old self) }
-  claim if (old self).is_valid() { @is_valid() and @has_same_tokens(old self) }
-  claim if (old self).is_sound() { @is_sound() and @balances_with(old self) }
+  claim if (old self).strands_no_newcomer() {
+    @strands_no_newcomer() and @has_same_tokens(old self)
+  }
+
+  claim if (old self).strands_nothing_and_links_fit() {
+    @strands_nothing_and_links_fit() and @balances_with(old self)
+  }
 
   if not @is_in_ring() { fail :not_in_ring }
   if @departure is not :staying { return }
@@ -163,8 +174,11 @@ pub fn Peer.submit(edit self, key: Key, take request: Request) fails Problem {
   claim terminates
   claim fails == not (old self).is_in_ring()
   claim if fails { identical(self, old self) }
-  claim if (old self).is_valid() { @is_valid() }
-  claim if (old self).is_sound() { @is_sound() and @balances_with(old self) }
+  claim if (old self).strands_no_newcomer() { @strands_no_newcomer() }
+  claim if (old self).strands_nothing_and_links_fit() {
+    @strands_nothing_and_links_fit() and @balances_with(old self)
+  }
+
   claim if succeeds {
     every token: Token<Request> {
       added = if identical(token, :request(key, old request)) { 1 } else { 0 }
@@ -195,8 +209,8 @@ pub fn Peer.submit_tagged(edit self, key: Key, take request: Request, tag: Tag) 
   claim if (old self).is_kept_by_receipts_alone() { fails :leaving }
   claim if (old self).arc() is not none or (old self).phase is :packing(_) { succeeds }
   claim if fails { identical(self, old self) }
-  claim if (old self).is_valid() { @is_valid() }
-  claim if (old self).is_sound() { @is_sound() }
+  claim if (old self).strands_no_newcomer() { @strands_no_newcomer() }
+  claim if (old self).strands_nothing_and_links_fit() { @strands_nothing_and_links_fit() }
   claim if succeeds {
     every ticket: Ticket {
       @balance(ticket) == (old self).balance(ticket) + ticket.among(:tag(@me.address, tag, key))
@@ -236,8 +250,11 @@ pub fn Peer.refresh(edit self) fails Problem {
   claim terminates
   claim fails == (not (old self).is_in_ring() or (old self).departure is not :staying)
   claim if fails or (old self).is_refreshing() { identical(self, old self) }
-  claim if (old self).is_valid() { @is_valid() }
-  claim if (old self).is_sound() { @is_sound() and @balances_with(old self) }
+  claim if (old self).strands_no_newcomer() { @strands_no_newcomer() }
+  claim if (old self).strands_nothing_and_links_fit() {
+    @strands_nothing_and_links_fit() and @balances_with(old self)
+  }
+
   claim if succeeds {
     every token: Token<Request> {
       @count(token)
@@ -262,8 +279,13 @@ pub fn Peer.hand_over(edit self, take cargo: Cargo) fails Problem {
   }
 
   claim if fails { identical(self, old self) }
-  claim if (old self).is_valid() { @is_valid() and @has_same_tokens(old self) }
-  claim if (old self).is_sound() { @is_sound() and @balances_with(old self) }
+  claim if (old self).strands_no_newcomer() {
+    @strands_no_newcomer() and @has_same_tokens(old self)
+  }
+
+  claim if (old self).strands_nothing_and_links_fit() {
+    @strands_nothing_and_links_fit() and @balances_with(old self)
+  }
 
   :packing(handover) = copy @phase else fail :nothing_released
   @send(handover.taker.address, :handover(handover.predecessor, handover.through, cargo))
@@ -276,9 +298,12 @@ pub fn Peer.receive(edit self, take message: Message<Request, Cargo>) fails Prob
   claim terminates
   claim if fails { identical(self, old self) }
   claim if (old message).is_knock() { never fails } else if not (old self).is_running() { fails }
-  claim if (old self).is_valid() { @is_valid() }
-  claim if (old self).is_valid() { @keeps_order_of(old self) and @admits_oldest_of(old self) }
-  claim if succeeds and (old self).is_valid() {
+  claim if (old self).strands_no_newcomer() { @strands_no_newcomer() }
+  claim if (old self).strands_no_newcomer() {
+    @keeps_order_of(old self) and @admits_oldest_of(old self)
+  }
+
+  claim if succeeds and (old self).strands_no_newcomer() {
     every token: Token<Request> {
       @count(token) == (old self).count(token) + (old message).count(token)
     }
@@ -290,8 +315,10 @@ pub fn Peer.receive(edit self, take message: Message<Request, Cargo>) fails Prob
   }
 
   claim every label: Label {
-    if succeeds and (old self).is_sound() and (old self).is_due(old message, label) {
-      @is_sound() and every ticket: Ticket {
+    if succeeds
+        and (old self).strands_nothing_and_links_fit()
+        and (old self).is_due(old message, label) {
+      @strands_nothing_and_links_fit() and every ticket: Ticket {
         @balance(ticket)
             + (old self).label_of_answer(old message, label).balance(ticket)
             + @label_of_finish(old self).balance(ticket)
@@ -310,13 +337,13 @@ pub fn Peer.receive(edit self, take message: Message<Request, Cargo>) fails Prob
 // Removes and returns the oldest event. Act on them in order, until there are none, after each call
 // that changes the peer. You can make more such calls while you do.
 pub fn Peer.next_event(edit self) -> Event<Request, Cargo>? {
-  claim if (old self).is_valid() { @is_valid() }
+  claim if (old self).strands_no_newcomer() { @strands_no_newcomer() }
   claim every token: Token<Request> {
     taken = if result is some(event) { event.count(token) } else { 0 }
     @count(token) == (old self).count(token) - taken
   }
 
-  claim if (old self).is_sound() { @is_sound() }
+  claim if (old self).strands_nothing_and_links_fit() { @strands_nothing_and_links_fit() }
   claim every ticket: Ticket {
     taken = if result is some(event) { event.holds(@me.address, ticket) } else { 0 }
     @balance(ticket) == (old self).balance(ticket) - taken

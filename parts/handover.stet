@@ -60,16 +60,20 @@ fn Peer.release(edit self, through: Key, take taker: Node) {
   claim if is_fit { @carries_on_from(old self) }
   claim if is_fit and (old self).phase is :idle { @has_same_tokens(old self) }
   claim @turns_to_leave() == (old self).turns_to_leave()
-  claim if is_fit and (old self).phase is :idle and (old self).is_tidy() and through != @me.id {
-    @is_tidy()
+  claim if is_fit
+      and (old self).phase is :idle
+      and (old self).strands_nothing()
+      and through != @me.id {
+    @strands_nothing()
   }
 
   // The newcomers that stay in line are just those that still belong here, in their order.
-  claim if is_fit and (old self).is_valid() {
-    @is_valid() and @admissions() == (old self).admissions().filter(turn => @would_admit(turn))
+  claim if is_fit and (old self).strands_no_newcomer() {
+    @strands_no_newcomer()
+      and @admissions() == (old self).admissions().filter(turn => @would_admit(turn))
   }
 
-  claim if (old self).phase is :idle and (old self).has_sound_links() {
+  claim if (old self).phase is :idle and (old self).links_fit() {
     every ticket: Ticket {
       turn = if through == @me.id { 0 } else { of_newcomer((old taker).address, ticket) }
       @balance(ticket) == (old self).balance(ticket) + turn
@@ -80,7 +84,7 @@ fn Peer.release(edit self, through: Key, take taker: Node) {
   handover = Handover { taker, predecessor, through }
   @events.push_back(:released(handover.arc(), taker))
   @phase = :packing(handover)
-  prove if is_fit and (old self).is_valid() {
+  prove if is_fit and (old self).strands_no_newcomer() {
     every turn in @admissions() {
       @would_admit(turn) == (turn.rank(@me.id) > rank_of(through, @me.id))
     }
@@ -112,17 +116,18 @@ fn Peer.can_acquire(self, giver: Node, predecessor: Node, through: Key) -> Bool 
 
 fn Peer.acquire(edit self, giver: Node, predecessor: Node, through: Key, take cargo: Cargo) {
   proved require @can_acquire(giver, predecessor, through)
-  claim if (old self).is_valid() { @is_valid() }
+  claim if (old self).strands_no_newcomer() { @strands_no_newcomer() }
   claim every token: Token<Request> {
     @count(token) == (old self).count(token) + count_in_arc(predecessor.id, through, token)
   }
 
-  claim if (old self).is_tidy() { @is_tidy() }
-  claim if (old self).is_tidy() and (old self).is_staying() { @is_staying() }
+  claim if (old self).strands_nothing() { @strands_nothing() }
+  claim if (old self).strands_nothing() and (old self).is_staying() { @is_staying() }
   claim @carries_on_from(old self)
   claim @phase is :settling and (old self).admissions().is_prefix_of(@admissions())
-  claim if (old self).is_sound() and (old self).is_due_arc(giver, predecessor, through) {
-    @has_sound_links() and every ticket: Ticket {
+  claim if (old self).strands_nothing_and_links_fit()
+      and (old self).is_due_arc(giver, predecessor, through) {
+    @links_fit() and every ticket: Ticket {
       @balance(ticket) + (old self).label_after_arc(giver, predecessor, through).balance(ticket)
         == (old self).balance(ticket)
           + Parties.of(giver, @me.address, predecessor, through).holds(ticket)
@@ -139,7 +144,8 @@ fn Peer.acquire(edit self, giver: Node, predecessor: Node, through: Key, take ca
   _ = @retire_incoming(predecessor)
 
   // This peer now has what the label of a `relink` would hold, and hasn't sent one yet.
-  prove if (old self).is_sound() and (old self).is_due_arc(giver, predecessor, through) {
+  prove if (old self).strands_nothing_and_links_fit()
+      and (old self).is_due_arc(giver, predecessor, through) {
     it = Parties.of(giver, @me.address, predecessor, through)
     every ticket: Ticket {
       @balance(ticket) + Label.relink(it).holds(ticket) + ticket.among(:route(@me.address))
@@ -148,7 +154,8 @@ fn Peer.acquire(edit self, giver: Node, predecessor: Node, through: Key, take ca
   }
 
   if predecessor == @me { @relink(predecessor) } else { @send(predecessor.address, :relink) }
-  prove if (old self).is_sound() and (old self).is_due_arc(giver, predecessor, through) {
+  prove if (old self).strands_nothing_and_links_fit()
+      and (old self).is_due_arc(giver, predecessor, through) {
     every ticket: Ticket {
       @balance(ticket) + (old self).label_after_arc(giver, predecessor, through).balance(ticket)
         == (old self).balance(ticket)
@@ -176,7 +183,7 @@ fn Peer.dispatch_waiting(edit self) {
   })
 
   claim @outgoing.node == old @outgoing.node and @waiting.is_empty()
-  claim if (old self).is_valid() { @is_valid() }
+  claim if (old self).strands_no_newcomer() { @strands_no_newcomer() }
   claim @has_same_tokens(old self) and @balances_with(old self) and @carries_on_from(old self)
   claim (old self).admissions().is_prefix_of(@admissions())
   claim @turns_to_leave() == (old self).turns_to_leave()
@@ -243,7 +250,9 @@ fn Peer.can_finish_handover(self) -> Bool {
 // The old route has drained, so there can be no more stragglers.
 fn Peer.finish_handover(edit self) {
   claim if (old self).is_draining() { @carries_on_from(old self) }
-  claim if (old self).is_sound() and (old self).can_finish_handover() { @balances_with(old self) }
+  claim if (old self).strands_nothing_and_links_fit() and (old self).can_finish_handover() {
+    @balances_with(old self)
+  }
 
   @old_route = OldRoute {}
   :forwarding(handover) = replace(edit @phase, :idle) else return

@@ -1,4 +1,4 @@
-// What proofs/network.stet needs to know about one peer's tickets. No program that uses the
+// What proofs/addressed_world.stet needs to know about one peer's tickets. No program that uses the
 // package runs any of this.
 
 part of ring
@@ -80,7 +80,9 @@ internal spec fn Message.ticket_of_receiver(self, to: Text) -> Ticket? {
 
 // A peer is only short of traffic to an address while it holds a route there.
 internal proof fn Peer.counts_its_traffic(self, address: Text) {
-  require @is_sound() and @holds(:route(address)) <= 0 and not @runs_at(address)
+  require @strands_nothing_and_links_fit()
+    and @holds(:route(address)) <= 0
+    and not @runs_at(address)
   claim @holds(:traffic(address)) >= 0
   claim every event in @events.items() {
     @holds(:traffic(address)) >= event.holds(@me.address, :traffic(address))
@@ -100,7 +102,7 @@ internal proof fn Peer.holds_its_events(self, event: Event<Request, Cargo>) {
 }
 
 internal proof fn Peer.holds_its_routes(self, address: Text) {
-  require @is_sound() and @holds(:route(address)) <= 0
+  require @strands_nothing_and_links_fit() and @holds(:route(address)) <= 0
   require every event in @events.items() {
     if event is :send(to, message) and to == address { message.is_knock() }
   }
@@ -110,7 +112,7 @@ internal proof fn Peer.holds_its_routes(self, address: Text) {
 
 // Whoever is short of an identifier has that key, and a member has one or the other for its own.
 internal proof fn Peer.answers_for_its_id(self, id: Key) {
-  require @is_sound()
+  require @strands_nothing_and_links_fit()
   claim @count(:key(id)) + @balance(:identifier(id))
     >= if @is_in_ring() and @me.id == id { 1 } else { 0 }
 

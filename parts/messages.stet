@@ -69,14 +69,14 @@ fn Peer.expects(self, message: Message<Request, Cargo>) -> Bool {
 // Does what a message says. It's left to `advance` to start the next change.
 fn Peer.handle(edit self, take message: Message<Request, Cargo>) {
   proved require @expects(message)
-  claim if (old self).is_valid() {
-    @is_valid() and every token: Token<Request> {
+  claim if (old self).strands_no_newcomer() {
+    @strands_no_newcomer() and every token: Token<Request> {
       @count(token) == (old self).count(token) + (old message).count(token)
     }
   }
 
-  claim if (old self).is_tidy() { @is_tidy() }
-  claim if (old self).is_tidy() and (old self).is_staying() { @is_staying() }
+  claim if (old self).strands_nothing() { @strands_nothing() }
+  claim if (old self).strands_nothing() and (old self).is_staying() { @is_staying() }
   claim @carries_on_from(old self)
   claim (old self).admissions().is_prefix_of(@admissions())
   claim if @phase is :packing(_) { (old self).phase is :packing(_) }
@@ -90,8 +90,8 @@ fn Peer.handle(edit self, take message: Message<Request, Cargo>) {
   }
 
   claim every label: Label {
-    if (old self).is_sound() and (old self).is_due(old message, label) {
-      @has_sound_links() and every ticket: Ticket {
+    if (old self).strands_nothing_and_links_fit() and (old self).is_due(old message, label) {
+      @links_fit() and every ticket: Ticket {
         @balance(ticket) + (old self).label_of_answer(old message, label).balance(ticket)
           == (old self).balance(ticket)
             + (old message).holds(@me.address, ticket)

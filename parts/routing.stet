@@ -54,7 +54,7 @@ spec fn Peer.is_as_near(self, node: Node, other: Node, key: Key) -> Bool {
 
 // Carries out an errand, or passes it on.
 fn Peer.dispatch(edit self, take errand: Errand<Request>) {
-  claim if (old self).is_valid() { @is_valid() }
+  claim if (old self).strands_no_newcomer() { @strands_no_newcomer() }
   claim every token: Token<Request> {
     @count(token) == (old self).count(token) + (old errand).count(token)
   }

@@ -270,22 +270,6 @@ internal spec fn Peer.holds(self, ticket: Ticket) -> Int {
 
 internal spec fn Peer.balance(self, ticket: Ticket) -> Int { @holds(ticket) - @issues(ticket) }
 
-// A peer's fields agree with each other. That stays true while it only gets messages that are due.
-internal spec fn Peer.is_sound(self) -> Bool { @is_tidy() and @has_sound_links() }
-
-spec fn Peer.has_sound_links(self) -> Bool {
-  @incoming.count >= 0
-    and @old_route.arrived >= 0
-    and (@phase is not :knocking or @incoming.node == @me)
-    and (@phase is not :settling or @owns(@leaver() else @me.id))
-    and (@is_draining() or @old_route.total is none)
-    and match @handover() {
-      some(handover) => handover.taker
-        == if @has_released_all() { @outgoing.node } else { @incoming.node }
-      none => @forwarded == 0
-    }
-}
-
 // Whether this peer has issued the tickets that it needs to cancel for this message and its label.
 internal spec fn Peer.is_due(self, message: Message<Request, Cargo>, label: Label) -> Bool {
   me = @me.address

@@ -67,10 +67,3 @@ internal spec fn Peer.is_packing(self, key: Key) -> Bool {
 spec fn Peer.has_same_tokens(self, other: Peer<Request, Cargo>) -> Bool {
   every token: Token<Request> { @count(token) == other.count(token) }
 }
-
-// Each newcomer that's waiting for a turn belongs inside this peer's arc.
-internal spec fn Peer.is_valid(self) -> Bool {
-  every turn in @turns.items() {
-    if turn is :admit(newcomer) { @owns(newcomer.id) and newcomer.id != @me.id }
-  }
-}

@@ -96,23 +96,38 @@ fn Peer.consider_leaver(edit self) {
 fn Peer.advance(edit self) {
   spec ends_leave = (old self).has_released_all() and (old self).can_finish_handover()
   claim terminates
-  claim if (old self).is_sound() { @is_sound() and @balances_with(old self) }
-  claim if (old self).is_tidy() { @is_tidy() }
-  claim if (old self).is_tidy() and (old self).is_staying() { @is_staying() }
-  claim if (old self).is_valid() { @is_valid() and @has_same_tokens(old self) }
-  claim if (old self).is_valid() { @keeps_order_of(old self) and @admits_oldest_of(old self) }
-  claim if (old self).is_valid() { @carries_on_from(old self) }
+  claim if (old self).strands_nothing_and_links_fit() {
+    @strands_nothing_and_links_fit() and @balances_with(old self)
+  }
+
+  claim if (old self).strands_nothing() { @strands_nothing() }
+  claim if (old self).strands_nothing() and (old self).is_staying() { @is_staying() }
+  claim if (old self).strands_no_newcomer() {
+    @strands_no_newcomer() and @has_same_tokens(old self)
+  }
+
+  claim if (old self).strands_no_newcomer() {
+    @keeps_order_of(old self) and @admits_oldest_of(old self)
+  }
+
+  claim if (old self).strands_no_newcomer() { @carries_on_from(old self) }
   claim @is_running() == ((old self).is_running() and not ends_leave)
   claim @is_in_ring() == ((old self).is_in_ring() and not ends_leave)
 
   if @can_finish_handover() { @finish_handover() }
-  prove if (old self).is_tidy() { @is_tidy() }
+  prove if (old self).strands_nothing() { @strands_nothing() }
 
   while @phase is :idle and @turns.pop_front() is some(turn) {
-    invariant if (old self).is_valid() { @is_valid() and @has_same_tokens(old self) }
-    invariant if (old self).is_tidy() { @is_tidy() }
-    invariant if (old self).is_sound() { @has_sound_links() and @balances_with(old self) }
-    invariant if (old self).is_valid() {
+    invariant if (old self).strands_no_newcomer() {
+      @strands_no_newcomer() and @has_same_tokens(old self)
+    }
+
+    invariant if (old self).strands_nothing() { @strands_nothing() }
+    invariant if (old self).strands_nothing_and_links_fit() {
+      @links_fit() and @balances_with(old self)
+    }
+
+    invariant if (old self).strands_no_newcomer() {
       if @phase is :packing(_) {
         @keeps_order_of(old self) and @admits_oldest_of(old self)
       } else {
@@ -120,26 +135,31 @@ fn Peer.advance(edit self) {
       }
     }
 
-    invariant if (old self).is_valid() { @carries_on_from(old self) }
+    invariant if (old self).strands_no_newcomer() { @carries_on_from(old self) }
     invariant @is_running() == ((old self).is_running() and not ends_leave)
     invariant @is_in_ring() == ((old self).is_in_ring() and not ends_leave)
 
     // A leave only goes back in line behind a newcomer, which is then closer to the front.
     decreases (if @phase is :idle { @turns.items().size + 1 } else { 0 }, @turns_before_newcomer())
 
-    prove if (old self).is_sound() {
+    prove if (old self).strands_nothing_and_links_fit() {
       every ticket: Ticket {
         @balance(ticket) + turn.holds(ticket) + @label_of_finish(old self).balance(ticket)
           == (old self).balance(ticket)
       }
     }
 
-    prove if (old self).is_sound() and turn is :leave { @departure is :queued | :granted }
-    prove if (old self).is_valid() and turn is :admit(_) {
+    prove if (old self).strands_nothing_and_links_fit() and turn is :leave {
+      @departure is :queued | :granted
+    }
+
+    prove if (old self).strands_no_newcomer() and turn is :admit(_) {
       @would_admit(turn) and (old self).admissions() == [turn] + @admissions()
     }
 
-    prove if (old self).is_valid() { @is_valid() and @carries_on_from(old self) }
+    prove if (old self).strands_no_newcomer() {
+      @strands_no_newcomer() and @carries_on_from(old self)
+    }
 
     match take turn {
       :admit(newcomer) => @release(newcomer.id, newcomer)
@@ -151,7 +171,9 @@ fn Peer.advance(edit self) {
     }
   }
 
-  prove if (old self).is_valid() and @phase is not :packing(_) { @keeps_order_of(old self) } by {
+  prove if (old self).strands_no_newcomer() and @phase is not :packing(_) {
+    @keeps_order_of(old self)
+  } by {
     filter_all(@admissions(), turn => @would_admit(turn))
   }
 }
@@ -172,8 +194,8 @@ fn Peer.try_to_leave(edit self) {
         == is_last
   }
 
-  claim if was.phase is :idle and was.is_valid() {
-    @is_valid()
+  claim if was.phase is :idle and was.strands_no_newcomer() {
+    @strands_no_newcomer()
       and @has_same_tokens(was)
       and if @phase is :packing(_) {
         @has_released_all()
@@ -183,8 +205,8 @@ fn Peer.try_to_leave(edit self) {
   }
 
   claim if was.phase is :idle { @carries_on_from(was) }
-  claim if was.phase is :idle and was.has_sound_links() and was.departure is :queued | :granted {
-    @has_sound_links() and @balances_with(was)
+  claim if was.phase is :idle and was.links_fit() and was.departure is :queued | :granted {
+    @links_fit() and @balances_with(was)
   }
 
   if @departure is :granted {
@@ -219,7 +241,8 @@ fn Peer.redirect_turns(edit self, through: Key) {
   }
 
   claim if was_released {
-    @is_valid() and @admissions() == was.admissions().filter(turn => was.would_admit(turn))
+    @strands_no_newcomer()
+      and @admissions() == was.admissions().filter(turn => was.would_admit(turn))
   }
 
   claim @has_same_tokens(was)
@@ -269,7 +292,7 @@ fn Peer.redirect_turns(edit self, through: Key) {
 
     invariant if through == @me.id and @arc() is none { @turns.items().size == @turns_to_leave() }
     invariant if was_released {
-      @is_valid() and @admissions() == kept.filter(each => each is :admit(_))
+      @strands_no_newcomer() and @admissions() == kept.filter(each => each is :admit(_))
     }
 
     match take turn {

@@ -5,16 +5,16 @@ import ring { Key }
 import runtime
 import ../test/swarm { Swarm }
 
-// The identifiers rise in several sweeps over the ring, and each may come some places late. That
+// The identifiers rise in several laps of the ring, and each may come some places late. That
 // runs from rising order to a random one. Newcomers may share identifiers, and the order may be
 // reversed.
-data Order { sweeps: Int, lateness: u16, copies: Int, is_reversed: Bool }
-  where 1 <= sweeps <= 8 and 1 <= copies <= 3
+data Order { laps: Int, lateness: u16, copies: Int, is_reversed: Bool }
+  where 1 <= laps <= 8 and 1 <= copies <= 3
 
 fn Order.ids(self, count: Int, founder: Key, seed: u64) -> List<Key> {
   var rng = random.new(seed)
   arrivals = List.filled_by(count, i => {
-    place = i % @sweeps * count + i + rng.below(Int(@lateness) + 1)
+    place = i % @laps * count + i + rng.below(Int(@lateness) + 1)
     (place, founder +% Key(1 + i / @copies))
   })
 

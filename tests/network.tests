@@ -2,24 +2,24 @@
 // Any message, and any of a user's actions, may be the next to happen.
 //
 // Each watched key has one record, which the users keep and move as the events tell them to. A
-// request is a numbered ticket, and serving it writes its number in the key's record.
+// request is a serial number, and serving it writes that in the key's record.
 
 import ring { Arc, Hop, Key, Message, Node, Peer, Refusal, Tag }
 import ../test/swarm { position }
 
-type Ticket = Int
+type Serial = Int
 
-pub data Record { key: Key, served: List<Ticket> = [] }
+pub data Record { key: Key, served: List<Serial> = [] }
 
 // What the submitter of a tagged request has to be told.
-pub data Receipt { ticket: Ticket, tag: Tag, key: Key, server: Node }
+pub data Receipt { serial: Serial, tag: Tag, key: Key, server: Node }
 
-pub type Action = pack | submit(Key, Ticket) | submit_tagged(Key, Ticket, Tag) | leave | refresh
+pub type Action = pack | submit(Key, Serial) | submit_tagged(Key, Serial, Tag) | leave | refresh
 pub type Status = joining | member | refused(Refusal) | cleared
 
 pub data Envelope {
   to: Size,
-  message: Message<Ticket, List<Record>>,
+  message: Message<Serial, List<Record>>,
   is_knock: Bool = false,
   // The keys whose records are inside.
   keys: List<Key> = [],
@@ -30,7 +30,7 @@ pub data Envelope {
 
 // A peer and its user. Its address is its position in the network.
 pub data Host {
-  peer: Peer<Ticket, List<Record>>,
+  peer: Peer<Serial, List<Record>>,
   status: Status,
   records: List<Record> = [],
   // The records of a released arc, until they're handed over.
@@ -41,7 +41,7 @@ pub data Host {
   is_leaving: Bool = false,
   is_refreshing: Bool = false,
   // Its tagged requests that have had no receipt yet.
-  unconfirmed: List<(Ticket, Tag)> = [],
+  unconfirmed: List<(Serial, Tag)> = [],
   receipts: List<Receipt> = [],
 }
 
@@ -49,8 +49,8 @@ pub data Network {
   watched: List<Key>,
   hosts: List<Host>,
   wire: List<Envelope> = [],
-  accepted: List<(Key, Ticket)> = [],
-  tickets_issued: Int = 0,
+  accepted: List<(Key, Serial)> = [],
+  next_serial: Int = 0,
 }
 
 // Both kinds name things by their positions: an envelope, or a host and one of its actions.
@@ -76,7 +76,7 @@ pub fn Network.new(ids: [Key], watched: [Key]) -> Network {
 // A newcomer gets a new address, unless it's `replacing` a host that has exited.
 pub fn Network.join(edit self, id: Key, contact: Size, replacing: Size? = none) {
   address = "{replacing else @hosts.size}"
-  var peer = Peer<Ticket, List<Record>>.join(Node { id, address }, "{contact}")
+  var peer = Peer<Serial, List<Record>>.join(Node { id, address }, "{contact}")
   some(:send(to, message)) = peer.next_event() else panic("a newcomer has to knock")
   @wire.push(Envelope { to: position(to), message, is_knock: true })
 
@@ -91,9 +91,9 @@ pub fn Network.plan_request(edit self, at: Size, key: Key, tag: Tag? = none) {
 }
 
 pub fn Network.new_request(edit self, key: Key, tag: Tag?) -> Action {
-  ticket = @tickets_issued
-  @tickets_issued += 1
-  if tag is some(number) { :submit_tagged(key, ticket, number) } else { :submit(key, ticket) }
+  serial = @next_serial
+  @next_serial += 1
+  if tag is some(number) { :submit_tagged(key, serial, number) } else { :submit(key, serial) }
 }
 
 // The host will ask to leave at some time while it's in the ring.
@@ -158,22 +158,22 @@ pub fn Network.act(edit self, at: Size, action: Action) {
       some(:send(address, message)) = host.peer.next_event() else panic("no handover was sent")
       @wire.push(Envelope { to: position(address), message, keys })
     }
-    :submit(key, ticket) => {
+    :submit(key, serial) => {
       hop = host.peer.next_hop(key)
-      host.peer.submit(key, ticket)
-      @accepted.push((key, ticket))
+      host.peer.submit(key, serial)
+      @accepted.push((key, serial))
       if host.expect_hop(hop) is some(envelope) { @wire.push(envelope) }
     }
-    :submit_tagged(key, ticket, tag) => {
+    :submit_tagged(key, serial, tag) => {
       hop = host.peer.next_hop(key)
-      host.peer.submit_tagged(key, ticket, tag) catch :leaving {
+      host.peer.submit_tagged(key, serial, tag) catch :leaving {
         expect host.is_leaving and not host.unconfirmed.is_empty()
         expect host.peer.arc() is none and not host.to_do.has(:pack)
         return
       }
 
-      @accepted.push((key, ticket))
-      host.unconfirmed.push((ticket, tag))
+      @accepted.push((key, serial))
+      host.unconfirmed.push((serial, tag))
       if host.expect_hop(hop) is some(envelope) { @wire.push(envelope) }
     }
     :leave => {
@@ -204,17 +204,17 @@ fn Host.expect_message(edit self, to: Size) -> Envelope {
 
 fn Host.expect_receipt(edit self, receipt: Receipt) {
   expect @peer.next_event() == :receipt(receipt.tag, receipt.key, receipt.server)
-  at = @unconfirmed.find((receipt.ticket, receipt.tag)) else panic("this receipt isn't due")
+  at = @unconfirmed.find((receipt.serial, receipt.tag)) else panic("this receipt isn't due")
   _ = @unconfirmed.remove(at)
   @receipts.push(receipt)
 }
 
 // The host has just served a request. If that had a tag, its next event has to confirm it.
-fn Network.expect_confirmation(edit self, at: Size, key: Key, ticket: Ticket) {
+fn Network.expect_confirmation(edit self, at: Size, key: Key, serial: Serial) {
   for submitter in 0..@hosts.size {
-    (_, tag) = @hosts[submitter].unconfirmed.first_where(entry => entry.0 == ticket) else continue
+    (_, tag) = @hosts[submitter].unconfirmed.first_where(entry => entry.0 == serial) else continue
     edit host = @hosts[at]
-    receipt = Receipt { ticket, tag, key, server: host.peer.me }
+    receipt = Receipt { serial, tag, key, server: host.peer.me }
     if submitter == at {
       host.expect_receipt(receipt)
     } else {
@@ -233,13 +233,13 @@ fn Network.handle_events(edit self, at: Size, cause: Node, fair_refusal: Refusal
         expect position(address) != at or host.status is :joining  // It may be its own contact.
         @wire.push(Envelope { to: position(address), message, fair_refusal: host.fair_refusal() })
       }
-      :deliver(key, ticket) => {
+      :deliver(key, serial) => {
         edit record = host.records.first_where(record => record.key == key) else {
           panic("a request was delivered to a host without its key's record")
         }
 
-        record.served.push(ticket)
-        @expect_confirmation(at, key, ticket)
+        record.served.push(serial)
+        @expect_confirmation(at, key, serial)
       }
       :receipt(_, _, _) => panic("no request that was served called for this receipt")
       :released(arc, taker) => {
@@ -359,12 +359,12 @@ pub fn Network.check_at_rest(self) {
     expect @hosts[position(member.address)].released is none
   }
 
-  var served = List<(Key, Ticket)>()
+  var served = List<(Key, Serial)>()
   for host in @hosts {
     expect host.status is not :joining and not host.is_leaving and not host.is_refreshing
     expect host.unconfirmed.is_empty()
     for record in host.records {
-      for ticket in record.served { served.push((record.key, ticket)) }
+      for serial in record.served { served.push((record.key, serial)) }
     }
   }
 

@@ -244,5 +244,5 @@ test "writes that each wait for the last one's receipt are served in order" (see
   receipts = host_of(network, 0).receipts
   expect receipts.map(receipt => receipt.tag) == List.filled_by(30, i => Tag(i + 1))
   expect receipts.all(receipt => receipt.server.id is 35 | 40)
-  expect host_of(network, 40).records.has(Record { key: 33, served: receipts.map(it => it.ticket) })
+  expect host_of(network, 40).records.has(Record { key: 33, served: receipts.map(it => it.serial) })
 }
