@@ -238,7 +238,7 @@ pub fn Peer.submit_tagged(edit self, key: Key, take request: Request, tag: Tag) 
   }
 
   if not @is_in_ring() { fail :not_in_ring }
-  if @only_awaits_receipts() { fail :leaving }
+  if @handover_waits_for() == :receipts { fail :leaving }
   @receipts_due += 1
   @dispatch(:tagged(key, request, tag, @me.address))
 }

@@ -5,9 +5,8 @@
 // 2. It sends the `handover`, and the taker then owns the arc.
 // 3. The taker has the peer before the arc `relink` to it.
 // 4. That peer closes its route to the giver.
-// 5. Once that has drained, the giver closes its route to the taker. A leaver can now exit. It
-//    puts this off until its shortcuts have ended, since their errands need that route too, and
-//    until it has had its receipts.
+// 5. Once that has drained, the giver closes its route to the taker. A leaver first waits for its
+//    shortcuts, its refresh and its receipts too, and can then exit.
 // 6. Once that has drained too, the taker is done.
 
 part of ring
@@ -18,6 +17,9 @@ type Handover { taker: Node, predecessor: Node, through: Key }
 // The receiving end of the route that a handover retires: the link from the peer's predecessor
 // until then, and at a taker, the giver's stragglers. The sender says the total as it closes it.
 type OldRoute { predecessor: Node? = none, arrived: Int = 0, total: Int? = none }
+
+// What a peer is waiting for, before it can finish its side of a handover.
+type Wait = old_route | shortcuts | refresh | receipts | nothing
 
 fn Handover.arc(self) -> Arc { Arc { after: @predecessor.id, through: @through } }
 
@@ -232,25 +234,31 @@ fn Peer.can_close_old_route(self, total: Int) -> Bool {
   @is_draining() and @old_route.total is none and total >= @old_route.arrived
 }
 
-fn Peer.has_heard_all_errands(self) -> Bool {
-  @is_draining()
-    and @old_route.has_drained()
-    and (not @has_released_all() or @is_done_with_shortcuts())
+// Returns none unless this peer has sent or acquired an arc, and has that handover to finish.
+fn Peer.handover_waits_for(self) -> Wait? {
+  match @phase {
+    :forwarding(_) if @has_released_all() => @leaver_waits_for()
+    // A newcomer's giver and a taker both stay in the ring, so anything else can reach them later.
+    :forwarding(_) | :settling => if @old_route.has_drained() { :nothing } else { :old_route }
+    else => none
+  }
 }
 
-// Whether this peer would have been cleared by now, but for the receipts that are due to it.
-fn Peer.only_awaits_receipts(self) -> Bool {
-  @receipts_due > 0 and @has_released_all() and @has_heard_all_errands()
+// A leaver waits for all that could still be sent to it. Receipts come last here, so that
+// `submit_tagged` can tell when they're all that's left.
+fn Peer.leaver_waits_for(self) -> Wait {
+  if not @old_route.has_drained() { return :old_route }
+  if not @is_done_with_shortcuts() { return :shortcuts }
+  if @is_refreshing() { return :refresh }
+  if @receipts_due > 0 { :receipts } else { :nothing }
 }
 
-fn Peer.can_finish_handover(self) -> Bool {
-  @has_heard_all_errands() and (@receipts_due == 0 or not @has_released_all())
-}
-
-// The old route has drained, so there can be no more stragglers.
+// Frees the peer's link for the next change. A taker has no more to do. A giver can have no more
+// stragglers, so it closes its route to the taker, and a leaver is then cleared.
 fn Peer.finish_handover(edit self) {
   claim if (old self).is_draining() { @carries_on_from(old self) }
-  claim if (old self).strands_nothing_and_links_fit() and (old self).can_finish_handover() {
+  claim if (old self).strands_nothing_and_links_fit()
+      and (old self).handover_waits_for() == :nothing {
     @balances_with(old self)
   }
 

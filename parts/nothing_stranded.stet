@@ -28,7 +28,8 @@ internal spec fn Peer.strands_nothing(self) -> Bool {
     and (@phase is not :knocking or @departure is :staying)
     and (@waiting.is_empty() or @awaits_arc() or (@phase is :gone and not @is_cleared()))
     and (not @has_cleared_event() or @is_cleared())
-    and (@is_in_ring() or (@is_done_with_shortcuts() and @receipts_due == 0))
+    and (@is_in_ring()
+      or (@is_done_with_shortcuts() and not @is_refreshing() and @receipts_due == 0))
     and (@departure is :staying or @has_ended_its_shortcuts())
 }
 
@@ -66,6 +67,7 @@ internal spec fn Peer.holds_nothing(self) -> Bool {
     and @turns.items().is_empty()
     and @waiting.is_empty()
     and @is_done_with_shortcuts()
+    and not @is_refreshing()
     and @receipts_due == 0
 }
 

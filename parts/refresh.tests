@@ -29,5 +29,6 @@ test "an offer that's overtaken by its withdrawal never becomes a shortcut" {
 
   low.receive(offer)
   expect low.shortcuts().is_empty() and sent(edit low, 50).body == :drop(0)
-  expect events_of(edit low) == [:refreshed] and low.is_done_with_shortcuts()
+  expect events_of(edit low) == [:refreshed]
+  expect low.is_done_with_shortcuts() and not low.is_refreshing()
 }

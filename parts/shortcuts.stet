@@ -74,10 +74,8 @@ fn Offered.is_empty(self) -> Bool {
   @holders.is_empty() and @withdrawn.is_empty() and @overdue <= 0
 }
 
-// Whether nothing to do with a shortcut or a refresh can still be sent to this peer.
-fn Peer.is_done_with_shortcuts(self) -> Bool {
-  @held.is_empty() and @offered.is_empty() and not @is_refreshing()
-}
+// Whether nothing to do with a shortcut can still be sent to this peer.
+fn Peer.is_done_with_shortcuts(self) -> Bool { @held.is_empty() and @offered.is_empty() }
 
 // Whether the peer has done nothing since then but change its shortcuts or its refresh, and say so.
 spec fn Peer.has_only_changed_shortcuts(self, was: Peer<Request, Cargo>) -> Bool {

@@ -94,7 +94,7 @@ fn Peer.consider_leaver(edit self) {
 
 // Ends the change that's under way if it's done, and then starts the next one if it can.
 fn Peer.advance(edit self) {
-  spec ends_leave = (old self).has_released_all() and (old self).can_finish_handover()
+  spec ends_leave = (old self).has_released_all() and (old self).handover_waits_for() == :nothing
   claim terminates
   claim if (old self).strands_nothing_and_links_fit() {
     @strands_nothing_and_links_fit() and @balances_with(old self)
@@ -114,7 +114,7 @@ fn Peer.advance(edit self) {
   claim @is_running() == ((old self).is_running() and not ends_leave)
   claim @is_in_ring() == ((old self).is_in_ring() and not ends_leave)
 
-  if @can_finish_handover() { @finish_handover() }
+  if @handover_waits_for() == :nothing { @finish_handover() }
   prove if (old self).strands_nothing() { @strands_nothing() }
 
   while @phase is :idle and @turns.pop_front() is some(turn) {
