@@ -7,7 +7,8 @@ pub module
 
 part parts/messages, parts/routing, parts/turns, parts/handover, parts/shortcuts, parts/refresh
 part parts/line, parts/receipts
-part parts/tokens, parts/nothing_stranded, parts/truthful_events, parts/tickets, parts/lemmas
+part parts/tokens, parts/nothing_stranded, parts/truthful_events, parts/tickets, parts/changes
+part parts/lemmas, proofs/turns
 
 import bytes { Bytes }
 import json { Json }

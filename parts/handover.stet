@@ -59,6 +59,7 @@ fn Peer.release(edit self, through: Key, take taker: Node) {
     }
   }
 
+  claim @phase == :packing(Handover { taker: old taker, predecessor: old @incoming.node, through })
   claim if is_fit { @carries_on_from(old self) }
   claim if is_fit and (old self).phase is :idle { @has_same_tokens(old self) }
   claim @turns_to_leave() == (old self).turns_to_leave()
@@ -66,7 +67,7 @@ fn Peer.release(edit self, through: Key, take taker: Node) {
       and (old self).phase is :idle
       and (old self).strands_nothing()
       and through != @me.id {
-    @strands_nothing()
+    @strands_nothing() and if (old self).links_fit() { @links_fit() }
   }
 
   // The newcomers that stay in line are just those that still belong here, in their order.

@@ -30,6 +30,8 @@ fn Turn.rank(self, owner: Key) -> Rank {
 
 spec fn Line.items(self) -> [Turn] { @all.items() }
 
+fn Line.is_empty(self) -> Bool { @all is :empty }
+
 fn Line.has_newcomer(self) -> Bool { @all.has_newcomer() }
 
 fn Line.push_back(edit self, take turn: Turn) {
@@ -47,7 +49,7 @@ fn Line.push_front(edit self, take turn: Turn) {
 }
 
 fn Line.pop_front(edit self) -> Turn? {
-  claim @owner == old @owner
+  claim @owner == old @owner and (result is none) == (old self).is_empty()
   claim if result is some(turn) { [turn] + @items() == (old self).items() }
   claim if result is none { (old self).items().is_empty() and identical(self, old self) }
 

@@ -94,92 +94,59 @@ fn Peer.consider_leaver(edit self) {
 
 // Ends the change that's under way if it's done, and then starts the next one if it can.
 fn Peer.advance(edit self) {
-  spec ends_leave = (old self).has_released_all() and (old self).handover_waits_for() == :nothing
+  spec was = old self
+  spec ends_leave = was.has_released_all() and was.handover_waits_for() == :nothing
   claim terminates
-  claim if (old self).strands_nothing_and_links_fit() {
-    @strands_nothing_and_links_fit() and @balances_with(old self)
-  }
-
-  claim if (old self).strands_nothing() { @strands_nothing() }
-  claim if (old self).strands_nothing() and (old self).is_staying() { @is_staying() }
-  claim if (old self).strands_no_newcomer() {
-    @strands_no_newcomer() and @has_same_tokens(old self)
-  }
-
-  claim if (old self).strands_no_newcomer() {
-    @keeps_order_of(old self) and @admits_oldest_of(old self)
-  }
-
-  claim if (old self).strands_no_newcomer() { @carries_on_from(old self) }
-  claim @is_running() == ((old self).is_running() and not ends_leave)
-  claim @is_in_ring() == ((old self).is_in_ring() and not ends_leave)
+  claim @keeps_invariants_of(was)
+  claim if was.strands_no_newcomer() { @keeps_order_of(was) and @admits_oldest_of(was) }
+  claim @is_running() == (was.is_running() and not ends_leave)
+  claim @is_in_ring() == (was.is_in_ring() and not ends_leave)
 
   if @handover_waits_for() == :nothing { @finish_handover() }
-  prove if (old self).strands_nothing() { @strands_nothing() }
+  if @phase is :idle { @take_turns() }
+  proof @would_admit_all_in_line()
+}
 
-  while @phase is :idle and @turns.pop_front() is some(turn) {
-    invariant if (old self).strands_no_newcomer() {
-      @strands_no_newcomer() and @has_same_tokens(old self)
-    }
+// Takes turns until one of them reserves the link.
+fn Peer.take_turns(edit self) {
+  proved require @phase is :idle
+  claim terminates
+  claim @is_in_ring() and not @is_draining()
+  claim @keeps_invariants_of(old self) and @has_admitted_in_order(old self)
 
-    invariant if (old self).strands_nothing() { @strands_nothing() }
-    invariant if (old self).strands_nothing_and_links_fit() {
-      @links_fit() and @balances_with(old self)
-    }
+  while @phase is :idle and not @turns.is_empty() {
+    decreases (if @phase is :idle { 1 } else { 0 }, @turns.backlog().0, @turns.backlog().1)
 
-    invariant if (old self).strands_no_newcomer() {
-      if @phase is :packing(_) {
-        @keeps_order_of(old self) and @admits_oldest_of(old self)
-      } else {
-        @admissions() == (old self).admissions()
-      }
-    }
-
-    invariant if (old self).strands_no_newcomer() { @carries_on_from(old self) }
-    invariant @is_running() == ((old self).is_running() and not ends_leave)
-    invariant @is_in_ring() == ((old self).is_in_ring() and not ends_leave)
-
-    // A leave only goes back in line behind a newcomer, which is then closer to the front.
-    decreases (if @phase is :idle { @turns.items().size + 1 } else { 0 }, @turns_before_newcomer())
-
-    prove if (old self).strands_nothing_and_links_fit() {
-      every ticket: Ticket {
-        @balance(ticket) + turn.holds(ticket) + @label_of_finish(old self).balance(ticket)
-          == (old self).balance(ticket)
-      }
-    }
-
-    prove if (old self).strands_nothing_and_links_fit() and turn is :leave {
-      @departure is :queued | :granted
-    }
-
-    prove if (old self).strands_no_newcomer() and turn is :admit(_) {
-      @would_admit(turn) and (old self).admissions() == [turn] + @admissions()
-    }
-
-    prove if (old self).strands_no_newcomer() {
-      @strands_no_newcomer() and @carries_on_from(old self)
-    }
-
-    match take turn {
-      :admit(newcomer) => @release(newcomer.id, newcomer)
-      :let_predecessor_leave => {
-        @phase = :reserved_for_predecessor
-        @send(copy @incoming.node.address, :grant)
-      }
-      :leave => @try_to_leave()
-    }
-  }
-
-  prove if (old self).strands_no_newcomer() and @phase is not :packing(_) {
-    @keeps_order_of(old self)
-  } by {
-    filter_all(@admissions(), turn => @would_admit(turn))
+    @take_turn()
   }
 }
 
-spec fn Peer.turns_before_newcomer(self) -> Int {
-  @turns.items().find_where(turn => turn is :admit(_)) else 0
+// Starts the change that's first in line, if there is one.
+fn Peer.take_turn(edit self) {
+  spec was = old self
+  proved require @phase is :idle
+  claim @is_in_ring() and not @is_draining()
+  claim @keeps_invariants_of(was)
+  claim @has_admitted_in_order(was)
+  claim if @phase is :idle and not was.turns.is_empty() { @turns.backlog() < was.turns.backlog() }
+
+  turn = @turns.pop_front() else return
+  prove every ticket: Ticket { @balance(ticket) + turn.holds(ticket) == was.balance(ticket) }
+  prove if was.strands_nothing() and turn is :leave { @departure is :queued | :granted }
+  prove if was.strands_no_newcomer() and turn is :admit(_) {
+    @would_admit(turn) and was.admissions() == [turn] + @admissions()
+  }
+
+  prove if was.strands_no_newcomer() { @strands_no_newcomer() and @carries_on_from(was) }
+
+  match take turn {
+    :admit(newcomer) => @release(newcomer.id, newcomer)
+    :let_predecessor_leave => {
+      @phase = :reserved_for_predecessor
+      @send(copy @incoming.node.address, :grant)
+    }
+    :leave => @try_to_leave()
+  }
 }
 
 // It's this peer's own turn to use its incoming link.
