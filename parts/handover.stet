@@ -173,25 +173,10 @@ fn Peer.acquire(edit self, giver: Node, predecessor: Node, through: Key, take ca
 // Carries out the errands that got here ahead of their arc.
 fn Peer.dispatch_waiting(edit self) {
   proved require @phase is :settling
-  claim identical(self, Peer {
-    ..old self,
-    turns: @turns,
-    events: @events,
-    outgoing: @outgoing,
-    waiting: @waiting,
-    held: @held,
-    offered: @offered,
-    refreshing: @refreshing,
-    receipts_due: @receipts_due,
-  })
-
-  claim @outgoing.node == old @outgoing.node and @waiting.is_empty()
+  claim @has_only_run_errands(Peer { ..old self, waiting: [] })
   claim if (old self).strands_no_newcomer() { @strands_no_newcomer() }
-  claim @has_same_tokens(old self) and @balances_with(old self) and @carries_on_from(old self)
+  claim @has_same_tokens(old self) and @balances_with(old self)
   claim (old self).admissions().is_prefix_of(@admissions())
-  claim @turns_to_leave() == (old self).turns_to_leave()
-  claim @gains_no_shortcut_as_leaver(old self)
-  claim @has_cleared_event() == (old self).has_cleared_event()
 
   for errand in take replace(edit @waiting, []) { @dispatch(errand) }
 }

@@ -80,8 +80,4 @@ spec fn Peer.has_ended_its_shortcuts(self) -> Bool {
   @held.shortcuts.is_empty() and @offered.holders.total() == 0
 }
 
-spec fn Peer.gains_no_shortcut_as_leaver(self, was: Peer<Request, Cargo>) -> Bool {
-  if @departure is not :staying and was.has_ended_its_shortcuts() { @has_ended_its_shortcuts() }
-}
-
 spec fn Peer.turns_to_leave(self) -> Int { @turns.items().count(turn => turn is :leave) }

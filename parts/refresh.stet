@@ -19,16 +19,6 @@ fn key_beyond(origin: Key, reached: Key) -> Key? {
 
 internal fn Peer.is_refreshing(self) -> Bool { @refreshing is not none }
 
-// Whether the peer has done nothing since then but take a step of its refresh.
-spec fn Peer.has_only_refreshed(self, was: Peer<Request, Cargo>) -> Bool {
-  @has_same_place(was)
-    and @turns.items() == was.turns.items()
-    and (@handover() is not none or @forwarded == was.forwarded)
-    and @has_cleared_event() == was.has_cleared_event()
-    and @gains_no_shortcut_as_leaver(was)
-    and @carries_on_from(was)
-}
-
 fn Peer.refresh_beyond(edit self, reached: Key) {
   @refreshing = Refresh { reached }
   key = key_beyond(@me.id, reached) else return @end_refresh(reached)
@@ -65,7 +55,8 @@ fn Peer.answer_lookup(edit self, asker: Node) {
 // A shortcut that's found again is replaced like any other, since its target has counted an offer.
 fn Peer.accept_answer(edit self, take owner: Node, is_offer: Bool) {
   proved require @is_in_ring() and (is_offer or @refreshing?.is_withdrawn == false)
-  claim @has_only_refreshed(old self) and @has_same_tokens(old self)
+  claim @has_only_run_errands(old self) and @has_same_tokens(old self)
+  claim @turns.items() == (old @turns).items()
   claim every ticket: Ticket {
     brought = if is_offer {
       of_offer(@me.address, (old owner).address, ticket)

@@ -20,17 +20,6 @@ fn Errand.key(self) -> Key {
   }
 }
 
-// Whether the two differ only in their turns, events and shortcuts, and how much they have sent.
-spec fn Peer.has_same_place(self, other: Peer<Request, Cargo>) -> Bool {
-  @me == other.me
-    and @phase == other.phase
-    and @incoming == other.incoming
-    and @outgoing.node == other.outgoing.node
-    and @old_route == other.old_route
-    and @departure == other.departure
-    and identical(@waiting, other.waiting)
-}
-
 spec fn Peer.turns_for(self, errand: Errand<Request>) -> [Turn] {
   if errand is :join(newcomer) and @would_admit(:admit(newcomer)) { [:admit(newcomer)] } else { [] }
 }
@@ -59,11 +48,8 @@ fn Peer.dispatch(edit self, take errand: Errand<Request>) {
     @count(token) == (old self).count(token) + (old errand).count(token)
   }
 
-  claim @has_same_place(old self) and @has_cleared_event() == (old self).has_cleared_event()
-  claim if @is_in_ring() { @carries_on_from(old self) }
+  claim @has_only_run_errands(old self)
   claim @turns.items() == (old @turns).items() + (old self).turns_for(old errand)
-  claim @gains_no_shortcut_as_leaver(old self)
-  claim if @handover() is none { @forwarded == old @forwarded }
   claim if @is_in_ring() {
     every ticket: Ticket {
       @balance(ticket) == (old self).balance(ticket) + (old errand).holds(ticket)

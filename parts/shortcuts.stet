@@ -77,21 +77,6 @@ fn Offered.is_empty(self) -> Bool {
 // Whether nothing to do with a shortcut can still be sent to this peer.
 fn Peer.is_done_with_shortcuts(self) -> Bool { @held.is_empty() and @offered.is_empty() }
 
-// Whether the peer has done nothing since then but change its shortcuts or its refresh, and say so.
-spec fn Peer.has_only_changed_shortcuts(self, was: Peer<Request, Cargo>) -> Bool {
-  identical(self, Peer {
-    ..was,
-    held: @held,
-    offered: @offered,
-    refreshing: @refreshing,
-    events: @events,
-  })
-    and @gains_no_shortcut_as_leaver(was)
-    and @has_cleared_event() == was.has_cleared_event()
-    and @has_same_tokens(was)
-    and if @is_in_ring() { @carries_on_from(was) }
-}
-
 fn Peer.offer_shortcut(edit self, holder: Str) {
   @offered.holders.add(holder)
   @send(holder, :offer)

@@ -212,11 +212,8 @@ fn Peer.redirect_turns(edit self, through: Key) {
       and @admissions() == was.admissions().filter(turn => was.would_admit(turn))
   }
 
-  claim @has_same_tokens(was)
-  claim @has_same_place(was) and @has_cleared_event() == was.has_cleared_event()
-  claim @turns_to_leave() == was.turns_to_leave()
-  claim @gains_no_shortcut_as_leaver(was)
-  claim if @is_in_ring() { @balances_with(was) and @carries_on_from(was) }
+  claim @has_only_run_errands(was) and @has_same_tokens(was)
+  claim if @is_in_ring() { @balances_with(was) }
   claim if through == @me.id and @arc() is none { @turns.items().size == @turns_to_leave() }
 
   removed = @turns.remove_through(through)
@@ -249,7 +246,7 @@ fn Peer.redirect_turns(edit self, through: Key) {
   }
 
   for at, turn in take removed {
-    invariant @has_same_place(was) and @has_cleared_event() == was.has_cleared_event()
+    invariant @me == was.me and @has_only_run_errands(Peer { ..was, turns: @turns })
     invariant @turns_to_leave() + gone[at..].count(each => each is :leave) == was.turns_to_leave()
     invariant if @is_in_ring() {
       every ticket: Ticket {
