@@ -17,7 +17,7 @@ pub type World {
   refreshes_started: Int = 0,
   refreshes_ended: Int = 0,
 }
-  claim every peer in @peers { peer.strands_no_newcomer() and peer.strands_nothing() }
+  claim every peer in @peers { peer.strands_nothing() }
 
   // Each key is in one place, and each request that was accepted is delivered or on its way.
   // Each refresh that started has ended once, or is still at its peer.

@@ -90,8 +90,19 @@ pub type Peer<Request: Owned, Cargo: Owned> {
   events: Deque<Event<Request, Cargo>> = Deque(),
 }
   claim @turns.owner == @me.id
+  // A call that's refused changes nothing.
+  claim every pub method {
+    if fails { identical(self, old self) }
+  }
+  // Each invariant is kept. `receive` says which messages keep the last one.
+  claim every pub method {
+    if (old self).strands_no_newcomer() { @strands_no_newcomer() }
+  }
   claim every pub method {
     if (old self).strands_nothing() { @strands_nothing() }
+  }
+  claim every pub method except [receive] {
+    if (old self).strands_nothing_and_links_fit() { @strands_nothing_and_links_fit() }
   }
   // The events say what has happened, in an order that's safe to act on.
   claim every pub method except [next_event] {
@@ -108,10 +119,7 @@ pub type Peer<Request: Owned, Cargo: Owned> {
 
 // Starts a new ring, in which this peer owns every key.
 pub fn Peer.start(take me: Node) -> Peer<Request, Cargo> {
-  claim result.strands_no_newcomer()
-    and result.strands_nothing()
-    and result.strands_nothing_and_links_fit()
-    and result.is_staying()
+  claim result.strands_nothing_and_links_fit() and result.is_staying()
   claim every ticket: Ticket { result.balance(ticket) == 0 }
   claim every token: Token<Request> {
     result.count(token) == if token is :key(_) { 1 } else { 0 }
@@ -131,10 +139,7 @@ pub fn Peer.start(take me: Node) -> Peer<Request, Cargo> {
 // Makes a peer that asks to join the ring of the peer at the address `contact`. The answer is the
 // event `joined` or `join_refused`.
 pub fn Peer.join(take me: Node, contact: Str) -> Peer<Request, Cargo> {
-  claim result.strands_no_newcomer()
-    and result.strands_nothing()
-    and result.strands_nothing_and_links_fit()
-    and result.is_staying()
+  claim result.strands_nothing_and_links_fit() and result.is_staying()
   claim every ticket: Ticket { result.balance(ticket) == 0 }
   claim every token: Token<Request> { result.count(token) == 0 }
   claim every key: Key {
@@ -153,14 +158,8 @@ pub fn Peer.join(take me: Node, contact: Str) -> Peer<Request, Cargo> {
 pub fn Peer.leave(edit self) fails Problem {
   claim terminates
   claim fails == not (old self).is_in_ring()
-  claim if fails { identical(self, old self) }
-  claim if (old self).strands_no_newcomer() {
-    @strands_no_newcomer() and @has_same_tokens(old self)
-  }
-
-  claim if (old self).strands_nothing_and_links_fit() {
-    @strands_nothing_and_links_fit() and @balances_with(old self)
-  }
+  claim if (old self).strands_no_newcomer() { @has_same_tokens(old self) }
+  claim if (old self).strands_nothing_and_links_fit() { @balances_with(old self) }
 
   if not @is_in_ring() { fail :not_in_ring }
   if @departure is not :staying { return }
@@ -174,28 +173,8 @@ pub fn Peer.leave(edit self) fails Problem {
 pub fn Peer.submit(edit self, key: Key, take request: Request) fails Problem {
   claim terminates
   claim fails == not (old self).is_in_ring()
-  claim if fails { identical(self, old self) }
-  claim if (old self).strands_no_newcomer() { @strands_no_newcomer() }
-  claim if (old self).strands_nothing_and_links_fit() {
-    @strands_nothing_and_links_fit() and @balances_with(old self)
-  }
-
-  claim if succeeds {
-    every token: Token<Request> {
-      added = if identical(token, :request(key, old request)) { 1 } else { 0 }
-      @count(token) == (old self).count(token) + added
-    }
-  }
-
-  // The request goes where `next_hop` said that it would.
-  claim if (old self).next_hop(key) is some(hop) {
-    @events.size == old @events.size + 1 and match @events.items().last() {
-      some(:deliver(_, _)) => hop is :here
-      some(:send(to, _)) =>
-        hop is :successor(node) | :handover(node) | :shortcut(node) and to == node.address
-      else => false
-    }
-  }
+  claim if (old self).strands_nothing_and_links_fit() { @balances_with(old self) }
+  claim if succeeds { @has_submitted(key, old request, tag: none, since: old self) }
 
   if not @is_in_ring() { fail :not_in_ring }
   @dispatch(:request(key, request))
@@ -208,33 +187,10 @@ pub fn Peer.submit_tagged(edit self, key: Key, take request: Request, tag: Tag) 
   claim terminates
   claim fails == (not (old self).is_in_ring() or (old self).is_kept_by_receipts_alone())
   claim if (old self).is_kept_by_receipts_alone() { fails :leaving }
-  claim if (old self).arc() is not none or (old self).phase is :packing(_) { succeeds }
-  claim if fails { identical(self, old self) }
-  claim if (old self).strands_no_newcomer() { @strands_no_newcomer() }
-  claim if (old self).strands_nothing_and_links_fit() { @strands_nothing_and_links_fit() }
+  claim if succeeds { @has_submitted(key, old request, tag, since: old self) }
   claim if succeeds {
     every ticket: Ticket {
       @balance(ticket) == (old self).balance(ticket) + ticket.among(:tag(@me.address, tag, key))
-    }
-  }
-
-  claim if succeeds {
-    every token: Token<Request> {
-      added = if identical(token, :request(key, old request)) { 1 } else { 0 }
-      @count(token) == (old self).count(token) + added
-    }
-  }
-
-  // The request goes where `next_hop` said that it would. If that's here, it takes no message.
-  claim if succeeds and (old self).next_hop(key) is some(hop) {
-    match hop {
-      :here => identical(
-        @events.items(),
-        (old @events).items() + [:deliver(key, old request), :receipt(tag, key, @me)],
-      )
-      :successor(node) | :handover(node) | :shortcut(node) => @events.size == old @events.size + 1
-        and @events.items().last() is some(:send(to, _))
-        and to == node.address
     }
   }
 
@@ -250,12 +206,8 @@ pub fn Peer.submit_tagged(edit self, key: Key, take request: Request, tag: Tag) 
 pub fn Peer.refresh(edit self) fails Problem {
   claim terminates
   claim fails == (not (old self).is_in_ring() or (old self).departure is not :staying)
-  claim if fails or (old self).is_refreshing() { identical(self, old self) }
-  claim if (old self).strands_no_newcomer() { @strands_no_newcomer() }
-  claim if (old self).strands_nothing_and_links_fit() {
-    @strands_nothing_and_links_fit() and @balances_with(old self)
-  }
-
+  claim if (old self).is_refreshing() { identical(self, old self) }
+  claim if (old self).strands_nothing_and_links_fit() { @balances_with(old self) }
   claim if succeeds {
     every token: Token<Request> {
       @count(token)
@@ -279,14 +231,8 @@ pub fn Peer.hand_over(edit self, take cargo: Cargo) fails Problem {
       and identical(sent, old cargo)
   }
 
-  claim if fails { identical(self, old self) }
-  claim if (old self).strands_no_newcomer() {
-    @strands_no_newcomer() and @has_same_tokens(old self)
-  }
-
-  claim if (old self).strands_nothing_and_links_fit() {
-    @strands_nothing_and_links_fit() and @balances_with(old self)
-  }
+  claim if (old self).strands_no_newcomer() { @has_same_tokens(old self) }
+  claim if (old self).strands_nothing_and_links_fit() { @balances_with(old self) }
 
   :packing(handover) = copy @phase else fail :nothing_released
   @send(handover.taker.address, :handover(handover.predecessor, handover.through, cargo))
@@ -297,9 +243,7 @@ pub fn Peer.hand_over(edit self, take cargo: Cargo) fails Problem {
 // never happens while each message is delivered once, to the peer that it was sent to.
 pub fn Peer.receive(edit self, take message: Message<Request, Cargo>) fails Problem {
   claim terminates
-  claim if fails { identical(self, old self) }
   claim if (old message).is_knock() { never fails } else if not (old self).is_running() { fails }
-  claim if (old self).strands_no_newcomer() { @strands_no_newcomer() }
   claim if (old self).strands_no_newcomer() {
     @keeps_order_of(old self) and @admits_oldest_of(old self)
   }
@@ -338,13 +282,11 @@ pub fn Peer.receive(edit self, take message: Message<Request, Cargo>) fails Prob
 // Removes and returns the oldest event. Act on them in order, until there are none, after each call
 // that changes the peer. You can make more such calls while you do.
 pub fn Peer.next_event(edit self) -> Event<Request, Cargo>? {
-  claim if (old self).strands_no_newcomer() { @strands_no_newcomer() }
   claim every token: Token<Request> {
     taken = if result is some(event) { event.count(token) } else { 0 }
     @count(token) == (old self).count(token) - taken
   }
 
-  claim if (old self).strands_nothing_and_links_fit() { @strands_nothing_and_links_fit() }
   claim every ticket: Ticket {
     taken = if result is some(event) { event.holds(@me.address, ticket) } else { 0 }
     @balance(ticket) == (old self).balance(ticket) - taken

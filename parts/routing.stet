@@ -20,6 +20,32 @@ fn Errand.key(self) -> Key {
   }
 }
 
+// Whether the peer has gained just this request since then, and it has gone where `next_hop` said
+// that it would. If that's here, neither it nor its receipt took a message.
+spec fn Peer.has_submitted(
+  self,
+  key: Key,
+  request: Request,
+  tag: Tag?,
+  since: Peer<Request, Cargo>,
+) -> Bool {
+  has_gained_it = every token: Token<Request> {
+    added = if identical(token, :request(key, request)) { 1 } else { 0 }
+    @count(token) == since.count(token) + added
+  }
+
+  receipts: [Event<Request, Cargo>] = if tag is some(it) { [:receipt(it, key, @me)] } else { [] }
+  has_gained_it and match since.next_hop(key) {
+    some(:here) =>
+      identical(@events.items(), since.events.items() + [:deliver(key, request)] + receipts)
+    some(:successor(node) | :handover(node) | :shortcut(node)) => @events.size
+        == since.events.size + 1
+      and @events.items().last() is some(:send(to, _))
+      and to == node.address
+    none => false
+  }
+}
+
 spec fn Peer.turns_for(self, errand: Errand<Request>) -> [Turn] {
   if errand is :join(newcomer) and @would_admit(:admit(newcomer)) { [:admit(newcomer)] } else { [] }
 }
