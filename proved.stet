@@ -5,7 +5,8 @@ part proofs/addressed_world
 
 import bytes
 import json
-import ./ring { Key, Label, Message, Node, Peer, Tag, Ticket, Token, no_item_is_above_the_sum }
+import ./proofs/lists { no_item_is_above_the_sum }
+import ./ring { Key, Label, Message, Node, Peer, Tag, Ticket, Token }
 
 // Some peers and the network between them. Its methods may be called in any order, so messages may
 // be delayed, reordered or offered to the wrong peer. They aren't lost, repeated or made up.

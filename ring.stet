@@ -8,11 +8,12 @@ pub module
 part parts/messages, parts/routing, parts/turns, parts/handover, parts/shortcuts, parts/refresh
 part parts/line, parts/receipts
 part parts/tokens, parts/nothing_stranded, parts/truthful_events, parts/tickets, parts/changes
-part parts/lemmas, proofs/turns
+part proofs/tickets, proofs/turns
 
 import bytes { Bytes }
 import json { Json }
 import ./arc as arcs { distance }
+import ./proofs/lists { filters_commute, no_item_is_above_the_sum }
 import ./tally { Tally }
 
 pub type Key = arcs.Key

@@ -19,7 +19,6 @@ spec fn Peer.has_only_run_errands(self, was: Peer<Request, Cargo>) -> Bool {
   }
 
   identical(self, expected)
-    and @turns_to_leave() == was.turns_to_leave()
     and @has_cleared_event() == was.has_cleared_event()
     and (if @is_in_ring() { @carries_on_from(was) })
     and if @departure is not :staying and was.has_ended_its_shortcuts() {

@@ -87,12 +87,7 @@ fn Peer.release(edit self, through: Key, take taker: Node) {
   handover = Handover { taker, predecessor, through }
   @events.push_back(:released(handover.arc(), taker))
   @phase = :packing(handover)
-  prove if is_fit and (old self).strands_no_newcomer() {
-    every turn in @admissions() {
-      @would_admit(turn) == (turn.rank(@me.id) > rank_of(through, @me.id))
-    }
-  }
-
+  prove if is_fit and (old self).strands_no_newcomer() { @would_admit_just_beyond(through) }
   @redirect_turns(through)
 }
 
@@ -177,6 +172,7 @@ fn Peer.dispatch_waiting(edit self) {
   claim if (old self).strands_no_newcomer() { @strands_no_newcomer() }
   claim @has_same_tokens(old self) and @balances_with(old self)
   claim (old self).admissions().is_prefix_of(@admissions())
+  claim @turns_to_leave() == (old self).turns_to_leave()
 
   for errand in take replace(edit @waiting, []) { @dispatch(errand) }
 }

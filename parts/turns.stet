@@ -202,73 +202,41 @@ fn Peer.resume_leave(edit self, departure: Departure) {
 // Deals with the waiting turns that were about the arc that this peer has just released.
 fn Peer.redirect_turns(edit self, through: Key) {
   spec was = old self
-  spec limit = rank_of(through, was.me.id)
-  spec was_released = every turn in was.admissions() {
-    was.would_admit(turn) == (turn.rank(was.me.id) > limit)
-  }
-
-  claim if was_released {
-    @strands_no_newcomer()
-      and @admissions() == was.admissions().filter(turn => was.would_admit(turn))
-  }
-
   claim @has_only_run_errands(was) and @has_same_tokens(was)
   claim if @is_in_ring() { @balances_with(was) }
-  claim if through == @me.id and @arc() is none { @turns.items().size == @turns_to_leave() }
+  claim @has_kept_right_turns(through, since: was) and @turns_to_leave() == was.turns_to_leave()
 
   removed = @turns.remove_through(through)
-  spec gone = removed
-  spec kept = @turns.items()
-  prove every ticket: Ticket {
-    gone.sum(turn => turn.holds(ticket)) + kept.sum(turn => turn.holds(ticket))
-      == was.turns.items().sum(turn => turn.holds(ticket))
-  }
-
-  prove gone.count(turn => turn is :leave) + kept.count(turn => turn is :leave)
-    == was.turns_to_leave()
-  prove if was_released {
-    every turn in gone { not was.would_admit(turn) }
-  }
-
-  prove if was_released {
-    @admissions() == was.admissions().filter(turn => was.would_admit(turn))
-  } by {
-    filters_commute(
-      was.turns.items(),
-      turn => turn.rank(was.me.id) > limit,
-      turn => turn is :admit(_),
-    )
-    filter_same(
-      was.admissions(),
-      turn => turn.rank(was.me.id) > limit,
-      turn => was.would_admit(turn),
-    )
-  }
-
+  spec affected = removed
+  proof @has_split_line_of(was, through, affected)
   for at, turn in take removed {
-    invariant @me == was.me and @has_only_run_errands(Peer { ..was, turns: @turns })
-    invariant @turns_to_leave() + gone[at..].count(each => each is :leave) == was.turns_to_leave()
-    invariant if @is_in_ring() {
-      every ticket: Ticket {
-        @balance(ticket) + gone[at..].sum(each => each.holds(ticket)) == was.balance(ticket)
-      }
-    }
-
-    invariant if through == @me.id and @arc() is none { @turns.items().size == @turns_to_leave() }
-    invariant if was_released {
-      @strands_no_newcomer() and @admissions() == kept.filter(each => each is :admit(_))
-    }
+    invariant @has_only_run_errands(was)
+    invariant @has_kept_right_turns(through, since: was)
+    invariant @turns_to_leave() + affected[at..].count(it => it is :leave) == was.turns_to_leave()
+    invariant if @is_in_ring() { @lacks_only_tickets_of(affected[at..], since: was) }
 
     match take turn {
       :admit(newcomer) => @dispatch(:join(newcomer))
       :let_predecessor_leave => {}  // It will ask again once it's relinked.
+
+      // No public call gets here. Only a release of the whole arc removes a leave, and that has
+      // just used the peer's only one. Putting it back means that no release can lose a leave.
       :leave => @turns.push_back(:leave)
     }
   }
 }
 
-proof fn filters_commute<T: Exact>(items: [T], f: fn(T) -> Bool, g: fn(T) -> Bool) {
-  claim identical(items.filter(f).filter(g), items.filter(g).filter(f))
+// Whether the newcomers in line are just those of then that belong here after this release, in
+// their order. A peer that has released its whole arc keeps no other peer's turn.
+spec fn Peer.has_kept_right_turns(self, through: Key, since: Peer<Request, Cargo>) -> Bool {
+  belong = since.admissions().filter(turn => since.would_admit(turn))
+  (if since.would_admit_just_beyond(through) { @admissions() == belong and @strands_no_newcomer() })
+    and (if through == @me.id and @arc() is none { @turns.items().size == @turns_to_leave() })
+}
 
-  if items.size > 0 { filters_commute(items[..items.size - 1], f, g) }
+// Whether the waiting newcomers that belong in the peer's arc are just those beyond this key.
+spec fn Peer.would_admit_just_beyond(self, key: Key) -> Bool {
+  every turn in @admissions() {
+    @would_admit(turn) == (turn.rank(@me.id) > rank_of(key, @me.id))
+  }
 }

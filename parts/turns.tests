@@ -102,6 +102,16 @@ test "a leave doesn't go ahead of a newcomer that was already waiting" {
   expect taker.turns.into_list() == [:admit(node(10)), :let_predecessor_leave]
 }
 
+// No public call releases the whole arc while a leave is in line, so this one is made by hand.
+test "a release keeps a leave that's in line, and only that" {
+  var (_, high) = ring_of_two()
+  for turn in [Turn.let_predecessor_leave, :leave, :admit(node(30))] { high.turns.push_back(turn) }
+  high.release(through: 50, taker: node(20))
+  expect high.next_event() is some(:released(_, _))
+  expect sent(edit high, 20).body == :straggler(:join(node(30)))
+  expect high.turns.into_list() == [:leave]
+}
+
 test "newcomers are admitted, and sent on, oldest first" {
   var swarm = Swarm(keeps_log: true)
   swarm.join_at_once([30, 70, 60, 90, 40, 80, 50, 70])

@@ -122,9 +122,3 @@ internal proof fn Peer.answers_for_its_id(self, id: Key) {
     event => event.count(:key(id)),
   )
 }
-
-internal proof fn no_item_is_above_the_sum<T: Exact>(items: [T], f: fn(T) -> Int) {
-  require every item in items { f(item) >= 0 }
-  claim items.sum(f) >= 0
-  claim every item in items { f(item) <= items.sum(f) }
-}
