@@ -1,7 +1,19 @@
 # ring
-A Stet package for a ring of peers that divide a circular key space between them, and that may join and leave at the same time. Keys and identifiers are 64-bit numbers. Each peer owns the keys after its predecessor's identifier, up to and including its own.
+This Stet package lets a group of peers divide keys between them, as the servers of a distributed store or cache do. It routes each request to the peer that owns its key. Peers may join and leave at the same time, and the keys and their data move between them without a request being lost or served twice. It doesn't recover from crashes.
 
-A `Peer` does no input or output. You pass it your requests and the messages that arrive for it, and act on the events that it gives back. Add it to a program with `stet add DIR peers/ring`, where DIR is this folder.
+A `Peer` does no input or output. You pass it your requests and the messages that arrive for it, and act on the events that it gives back. Your own transport carries the messages.
+
+## The words that it uses
+- Keys are 64-bit numbers that run clockwise around a circle, and each peer's *identifier* is one of them. The peers just before and after a peer are its *predecessor* and its *successor*.
+- A peer owns an *arc*, which is the keys after its predecessor's identifier, up to and including its own. An arc is written as (100, 200].
+- A *newcomer* asks to join through its *contact*, which is any *member* of the ring. A *leaver* is a member that has asked to leave. It's *cleared* when nothing more can be routed to it, and may then exit.
+- In a *handover*, a *giver* passes an arc and its data, or *cargo*, to a *taker*. A newcomer takes from its successor, and a leaver gives to its successor.
+- A *straggler* is a request, or anything else that's routed, that's still on its way to a giver after it has given up the arc. The giver passes it on.
+- A *shortcut* leads straight to a peer further around the ring, and a *refresh* finds a peer's shortcuts.
+- A request may have a *tag*, which asks for a *receipt* that says that it was served.
+
+## An example
+In your program's folder, run `stet add DIR peers/ring`, where DIR is this folder. Save this as src/main.stet, and run it with `stet run src/main.stet`. A second peer joins a ring and submits a request, and then the first one leaves.
 
 ```stet
 import peers/ring { Node, Peer }
@@ -39,14 +51,36 @@ fn main() {
   while step(edit peers, 0) or step(edit peers, 1) {}
 }
 ```
+It prints this:
 ```
 peer 1 gets the data for (100, 200]
 peer 1 serves hello for key 150
 peer 1 gets the data for (200, 100]
 peer 0 may exit
 ```
-demo/main.stet is a small key-value store that sends its messages as bytes, uses shortcuts, confirms a write, and moves its values with their arcs.
 
+For a larger example, run `stet run demo/main.stet` in this folder. It's a small key-value store that sends its messages as bytes, uses shortcuts, confirms a write, and moves its values with their arcs.
+
+## What you have to do
+- **Act on all of a peer's events, in order,** after each call that changes it. Answer each `released` event with `hand_over`, and keep a leaver running until it gives `cleared` or `leave_refused`.
+- **Deliver each message exactly once,** in any order. A message can be written with `bytes.encode` or `json.encode`, if your request and cargo types can. If your transport retries, it has to discard the repeats.
+- **Keep strangers out of your transport.** Peers trust each other, so anyone who can send one a message can take keys and their data.
+- **Give each running peer its own address, and make sure that it's right.** A newcomer that gives a wrong address for itself isn't refused. Its arc is sent to that address, and is lost.
+- **Send requests through `submit` or `submit_tagged`.** The ring can't wait for traffic that you send yourself by `next_hop` before it clears a peer.
+- **Choose a contact that's still running.** You aim a newcomer's first message, so it's the only one that can be on its way to a peer that has been cleared. If the contact is running but isn't in the ring, the newcomer is refused with `contact_not_in_ring`.
+- **Only drop a newcomer if its first message can never arrive,** as when the contact has exited without reading it. You can then make another. A timeout isn't enough: if the message did arrive, an arc is handed to nobody, and its giver can never leave or admit another. A join can't be called off.
+- **Let joins pause now and then.** Anything that's routed around the ring, whether a request, a refresh or another join, can be put off for as long as newcomers keep landing just ahead of it. So can a leave while they keep arriving just after the leaver, and whatever waits behind it. Each finishes once joins pause. Requests and refreshes don't have to pause.
+- **Use receipts if the order of your requests matters, and refresh the peers if the ring is large.** Each has a section below.
+
+## Limits
+- **Nothing recovers from a crash, or from a lost or repeated message.** A lost message can stop later joins and leaves, with no error. A repeated request is served twice, and may then hang a handover or clear a leaver too soon.
+- **A peer can't restart.** Calling `Peer.start` again makes a second ring, and then two peers serve the same keys.
+- **The last peer has to stay.** Its keys would have no owner, so its leave is refused.
+- **A leave can wait for distant peers.** A leaver has to hear from its neighbors, and from each peer that it shares a shortcut with. A receipt that's due can also make it wait for a distant handover, if its request is waiting there. Any newcomer that's behind that leave waits too.
+- **Requests lose their shortcuts when nearly all peers leave at once.** 8,000 refreshed peers leave in 270,000 messages, but that becomes 10.5 million if each has just submitted a request.
+- **Older versions can't read newer messages.** If any peer is from before this package had shortcuts or receipts, upgrade the whole ring before a peer refreshes or tags a request.
+
+## The calls
 | Call | What it does |
 |-|-|
 | `Peer.start(me)` | Starts a ring. The peer owns every key, with no event to say so. |
@@ -56,7 +90,7 @@ demo/main.stet is a small key-value store that sends its messages as bytes, uses
 | `submit_tagged(key, request, tag)` | Does the same, and gives `receipt(tag, key, server)` once the request has been served. |
 | `refresh()` | Starts to find new shortcuts, and gives `refreshed` when it has ended. Asking again before then does nothing. A leaver fails with `leaving`. |
 | `shortcuts()` | Lists the peer's shortcuts, each once, nearest first going clockwise. |
-| `hand_over(cargo)` | Answers a `released` event with the arc's data, now or later. The new owner gets it in an `acquired` event, before any of the arc's requests. |
+| `hand_over(cargo)` | Answers a `released` event with the arc's data, now or later. The taker gets it in an `acquired` event, before any of the arc's requests. |
 | `receive(message)` | Takes in a message from another peer's `send` event. |
 | `next_event()` | Returns the oldest event. Take them all, in order, after each of the calls above. |
 | `next_hop(key)` | Says where a request goes from this peer: `here`, to its `successor`, over a `shortcut`, or after a `handover`. |
@@ -70,8 +104,6 @@ A tag is any 64-bit number. Tags aren't checked, so two requests with the same o
 The owner's user sees an ordinary `deliver`, and makes no further call. The next event sends the receipt straight to the submitter, or is the receipt itself if the owner submitted the request. So finish serving a request before you act on the next event, or its receipt will come too soon.
 
 A leaver isn't cleared until it has had all of its receipts. Once they're all that it's waiting for, `submit_tagged` fails with `leaving`, so that more can't put its leave off for ever. Finish a run of ordered writes before you call `leave`.
-
-A peer from before this package had receipts can't read their messages, so upgrade the whole ring before any peer tags a request.
 
 ## Shortcuts
 Without shortcuts, requests go from successor to successor, so one may pass every peer. So do joins, and n of them at once can take about n²/2 messages.
@@ -89,28 +121,19 @@ A refresh finds the owners of the 64 keys that lie 1, 2, 4, … 2^63 steps clock
 
 Shortcuts that are missing or out of date only cost extra hops, and so does a change to the ring during a refresh.
 
-A leave needs no call from anyone else. The leaver gives up its shortcuts, the others drop theirs to it, and it's cleared once all that was sent to it has arrived. So a leave waits to hear from those peers, as well as from its neighbors.
-
-A peer from before this package had shortcuts can't read their messages, so upgrade the whole ring before any peer refreshes.
+A leaver gives up its shortcuts as soon as it asks to leave, and the other peers drop theirs to it with no call from you.
 
 ## Bursts
 Once a peer is at rest and you've read its events, it has given back the memory of any burst. It keeps a few kilobytes, and room in proportion to the shortcuts that lead to it now.
 
 Many joins at once take time about in proportion to their messages, whatever the order of their identifiers. 100,000 newcomers that knock at one peer in rising order take 500,000 messages, and under a second.
 
-## What it needs from you
-- **Deliver each message exactly once,** in any order. A message can be written with `bytes.encode` or `json.encode`, if your request and cargo types can. Peers trust each other, and nothing recovers from a crash, or from a lost or repeated message. If your transport retries, it has to discard the repeats. A repeated request is served twice, and may then hang a handover or clear a leaver too soon.
-- **Give each running peer its own address.**
-- **Send requests through `submit`.** The ring can't wait for traffic that you send yourself by `next_hop` before it clears a peer.
-- **Choose a contact that's still running.** You aim a newcomer's first message, so it's the only one that can be on its way to a peer that has been cleared. If the contact is running but isn't in the ring, the newcomer is refused with `contact_not_in_ring`.
-- **Only drop a newcomer if its first message can never arrive,** as when the contact has exited without reading it. You can then make another. A timeout isn't enough: if the message did arrive, an arc is handed to nobody, and its giver can never leave or admit another. A join can't be called off.
-- **Let joins pause now and then.** Anything that's routed around the ring, whether a request, a refresh or another join, can be put off for as long as newcomers keep landing just ahead of it. So can a leave while they keep arriving just after the leaver, and whatever waits behind it. Each finishes once joins pause. Requests and refreshes don't have to pause.
-- **Expect the last peer to stay.** Its keys would have no owner, so its leave is refused.
-
 ## How it works
-Each peer guards the link from its predecessor. A join reserves the link that it splits, and a leave reserves the two that it merges, the one guarded by the lower identifier first, so leavers can't wait for each other in a circle. The giver then releases the arc and forwards its requests to the taker, which holds them until the arc arrives. The peer before the arc relinks to the taker, and tells the giver how many messages it sent on the old route. When they have all arrived, the giver tells the taker the same, and a leaver is cleared.
+Each peer guards the link from its predecessor, and changes wait in line for their turns to reserve it. A join reserves the link that it splits. A leave reserves the two that it merges, starting with the one whose guard has the lower identifier, so that leavers can't wait for each other in a circle.
 
-Both ends of a shortcut know of it. To end it, each sends the other one last message, and the holder's says how many it sent before. A leaver waits for all of those, and for the answer to its own refresh.
+The giver then releases the arc and forwards its requests to the taker, which holds them until the arc arrives. The peer before the arc relinks to the taker, and tells the giver how many messages it sent on the old route. When they have all arrived, the giver tells the taker the same. A leaver first waits for its shortcuts and its refresh to end, and for its receipts, and is then cleared.
+
+Both ends of a shortcut know of it. To end it, each sends the other one last message, and the peer that used it says how many it sent before.
 
 ## What's proved
 The proofs use Ints as requests and cargo, and leave two things to the tests. They don't say that a join, leave, request or refresh ever finishes, so a ring whose peers refused most messages would meet them. Nor do they rule out a panic, or cover a call that ends in one.
@@ -121,7 +144,7 @@ These hold for any number of peers, and any order of calls and deliveries, so lo
 - From the moment that a peer gives `cleared`, it has no arc, shortcut or refresh, no request or newcomer waits at it, and it's waiting for no receipt.
 - Every refresh that started has given one `refreshed` event, or is still under way.
 
-These also need each message to go to the address in its `send` event, and no two running peers to share an address (proofs/network.stet). An address may be used again once its peer is cleared or refused.
+These also need each message to go to the address in its `send` event, and no two running peers to share an address (proofs/addressed_world.stet). An address may be used again once its peer is cleared or refused.
 - Nothing is on its way to a peer that has been cleared or refused, apart from a newcomer's first message. That includes every message about a shortcut or a refresh, and every receipt. No peer has it as its successor or a shortcut, or names it in `next_hop`, and that stays so until another peer takes its address.
 - Each tagged request that was accepted has had one receipt with its tag and key, at the address that submitted it, or else the request or its receipt is still on its way. There are no other receipts.
 - No two members have the same identifier. A leaver counts as a member until it's cleared.
@@ -155,14 +178,13 @@ For calls and messages:
 - A `released` event names the arc's taker. An `acquired` event names its giver, and has the data that the giver passed to `hand_over`.
 - Requests follow a released arc at least until its taker owns it.
 - A newcomer's `join_refused` event gives the reason that it was sent.
-- `shortcuts` lists each peer once, nearest first.
+- Waiting newcomers are sent on oldest first, and a leave waits behind those that came before it.
+- Endless refreshes and requests don't put off a leave.
+- A refresh of a ring at rest finds just the right peers, and `shortcuts` lists each once, nearest first.
+- Messages that are out of place are refused, and random calls and messages cause no panic.
+- Messages keep their written forms, and a ring that uses no newer feature gives the messages and events that older versions did.
+- The costs in messages, memory and time are tested on rings of 1,000 peers, and on bursts of 500,000 requests and 100,000 joins. The other figures above were measured by hand.
 
-Those are tested in every possible order of events for some scenarios of up to five peers, and in long random runs. One more run has 400 peers join at once and then leave at once. Smaller tests check that a leave waits behind the newcomers that came before it, that a join or a request which 1,000 joins put off finishes when they stop, that messages which are out of place are refused, that random calls and messages cause no panic, and that each kind of message keeps its form in bytes and JSON.
+The tests try every possible order of events for some scenarios of up to five peers, as well as long random runs and worked examples. The counts of messages and receipts are checked for overflow at run time.
 
-Other tests check that a refresh of a ring at rest finds just the right peers, and that one skips a leaver, leaves nothing behind in memory, and keeps old shortcuts until they're replaced. They also check the costs among 1,000 peers with random or rising identifiers, that endless refreshes and requests don't put off a leave, and that a ring in which nobody refreshes says what it did before there were shortcuts.
-
-For receipts, tests check that writes which wait for them keep their order through a join and a leave, that they leave nothing behind in memory, that endless tagged requests don't put off a leave, and that a ring in which nobody tags a request says what it did before there were receipts. They also check that a leaver with a receipt due takes tagged requests until a straggler, the end of a shortcut or its own refresh has come, and then refuses them.
-
-Memory and time are only tested. Tests weigh each peer at rest after drawn bursts of joins, leaves, requests and refreshes, and count the steps for each message in drawn orders of joins. The scripts in test/ try bursts of 500,000 requests and 100,000 joins. That waiting newcomers are sent on oldest first is only tested too.
-
-The counts of messages and receipts are checked for overflow at run time.
+To check all of this yourself, run `stet prove --thorough` and `stet test --thorough --scripts`.
