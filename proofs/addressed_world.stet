@@ -173,9 +173,11 @@ pub proof fn each_tagged_request_gets_one_receipt(
   claim confirmed <= accepted
   claim (confirmed < accepted) == world.holds(:tag(address, tag, key))
 
-  // The difference is this ticket's balance, and no part of that sum is negative.
+  // The difference is this ticket's balance.
   ticket = Ticket.tag(address, tag, key)
   prove balance(world.peers, world.wire, world.labels, ticket) == accepted - confirmed
+
+  // No part of that sum is negative.
   no_item_is_above_the_sum(world.peers, peer => peer.balance(ticket))
   no_item_is_above_the_sum(world.labels, label => label.balance(ticket))
 }
