@@ -5,7 +5,7 @@ import random
 import ring { Event, Key, Message, Node, Peer, Tag }
 import runtime
 
-pub data Packet { to: Size, message: Message<Int, Int> }
+pub data Packet { to: Int, message: Message<Int, Int> }
 
 // A peer's address is its position, and so is the data that it hands over.
 pub data Swarm {
@@ -19,10 +19,6 @@ pub data Swarm {
   joined: Int = 0,
   served: Int = 0,
   receipts: Int = 0,
-}
-
-pub fn position(address: Str) -> Size {
-  Size(address.to_int() else panic("no peer has this address"))
 }
 
 pub fn Swarm.new(founder: Key = 0, keeps_log: Bool = false) -> Swarm {
@@ -69,7 +65,8 @@ pub fn Swarm.read_events(edit self, at: Int) {
   while peer.next_event() is some(event) {
     if @keeps_log { @log.push((at, event)) }
     match take event {
-      :send(to, message) => @wire.push_back(Packet { to: position(to), message })
+      :send(address, message) =>
+        @wire.push_back(Packet { to: address.to_int() else panic("no such peer"), message })
       :released(_, _) => if not @holds_data_back { peer.hand_over(at) }
       :joined => @joined += 1
       :deliver(_, _) => @served += 1
@@ -80,7 +77,7 @@ pub fn Swarm.read_events(edit self, at: Int) {
 }
 
 // Returns the position of the peer that got the message.
-pub fn Swarm.carry(edit self, take packet: Packet) -> ignorable Size {
+pub fn Swarm.carry(edit self, take packet: Packet) -> ignorable Int {
   Packet { to, message } = take packet
   @peers[to].receive(message)
   @carried += 1
@@ -89,7 +86,7 @@ pub fn Swarm.carry(edit self, take packet: Packet) -> ignorable Size {
 }
 
 // Carries any one message. The newest takes its place on the wire.
-pub fn Swarm.carry_any(edit self, edit rng: random.Rng) -> ignorable Size {
+pub fn Swarm.carry_any(edit self, edit rng: random.Rng) -> ignorable Int {
   at = rng.below(@wire.size)
   newest = @wire.pop_back() else panic("no message is on its way")
   packet = if at == @wire.size { newest } else { replace(edit @wire[at], newest) }

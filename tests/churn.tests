@@ -2,8 +2,7 @@
 
 import random
 import ring { Key }
-import ../test/swarm { position }
-import ./network { Network }
+import ./network { Network, position }
 
 const top = u64.max_value()
 

@@ -5,7 +5,7 @@
 import bytes
 import random
 import ring { Key, Message, Node, Peer, Tag }
-import ../test/swarm { position }
+import ./network { position }
 
 const top = u64.max_value()
 const keys: List<Key> = [0, 1, 2, 40, 41, 1 << 63, top - 1, top]

@@ -3,7 +3,8 @@
 import random
 import ring { Key }
 import tasks
-import ../test/swarm { Swarm, position }
+import ../test/swarm { Swarm }
+import ./network { position }
 
 // The most that a peer may hold for itself, and for each shortcut that leads from it or to it.
 const bytes_for_peer = 3072

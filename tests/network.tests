@@ -5,7 +5,6 @@
 // request is a serial number, and serving it writes that in the key's record.
 
 import ring { Arc, Hop, Key, Message, Node, Peer, Refusal, Tag }
-import ../test/swarm { position }
 
 type Serial = Int
 
@@ -399,6 +398,10 @@ pub fn Network.members(self) -> List<Node> {
 
   members.sort_by(member => member.id)
   members
+}
+
+pub fn position(address: Str) -> Size {
+  Size(address.to_int() else panic("no host has this address"))
 }
 
 // This measures distances, so that it shares nothing with Arc.has.
